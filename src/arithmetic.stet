@@ -1,0 +1,85 @@
+// Short multiplication, a column at a time. A number is a list of digits with the units last, and
+// is never turned into a machine integer, so its length doesn't matter.
+import ./digits { Base, Digit }
+
+// Multiplication by one digit of a base.
+pub data Times { base: Base, multiplier: Digit } where 2 <= multiplier < base
+
+// The number that these digits spell, with no limit on its size.
+pub spec fn value(base: Int, number: [Digit]) -> Int {
+  units = number.last() else return 0
+  value(base, number[..number.size - 1]) * base + units
+}
+
+pub spec fn is_in_base(base: Int, number: [Digit]) -> Bool {
+  every digit in number { digit < base }
+}
+
+// What the multiplication means, with no mention of columns or carries.
+pub spec fn is_product(times: Times, number: [Digit], answer: [Digit]) -> Bool {
+  times.multiplier * value(times.base, number) == value(times.base, answer)
+}
+
+pub fn Times.total(self, digit: Digit, carry: Digit) -> Int { @multiplier * digit + carry }
+
+// The digit that a column writes.
+pub fn Times.written(self, digit: Digit, carry: Digit) -> Digit { @total(digit, carry) % @base }
+
+// The carry that a column passes to its left.
+pub fn Times.carried(self, digit: Digit, carry: Digit) -> Digit {
+  require digit < @base, carry < @multiplier
+  claim result < @multiplier
+
+  @total(digit, carry) / @base
+}
+
+// Returns whether multiplying `number` gives exactly `answer`.
+pub fn Times.gives(self, number: [Digit], answer: [Digit]) -> Bool {
+  require number.size == answer.size
+  proved require is_in_base(@base, number), is_in_base(@base, answer)
+  claim result == is_product(self, number, answer)
+
+  var carry: Digit = 0
+  for column in reverse 0..number.size {
+    invariant carry < @multiplier
+    invariant is_product(self, number, answer) == balances(self, number, answer, column, carry)
+
+    proof one_column(self, number, answer, column, carry)
+    if @written(number[column], carry) != answer[column] { return false }
+    carry = @carried(number[column], carry)
+  }
+
+  carry == 0
+}
+
+// The first `size` columns work out if they're given this carry.
+spec fn balances(times: Times, number: [Digit], answer: [Digit], size: Int, carry: Int) -> Bool {
+  0 <= size <= min(number.size, answer.size)
+    and times.multiplier * value(times.base, number[..size]) + carry
+      == value(times.base, answer[..size])
+}
+
+// Some columns work out just when the last of them does, and the rest do with its carry.
+proof fn one_column(times: Times, number: [Digit], answer: [Digit], column: Int, carry: Digit) {
+  require 0 <= column < number.size, number.size == answer.size, answer[column] < times.base
+  claim balances(times, number, answer, column + 1, carry)
+    == (times.written(number[column], carry) == answer[column]
+      and balances(times, number, answer, column, times.total(number[column], carry) / times.base))
+
+  prove number[..column + 1][..column] == number[..column]
+  prove answer[..column + 1][..column] == answer[..column]
+
+  split_units(
+    times.base,
+    times.multiplier * value(times.base, number[..column]),
+    times.total(number[column], carry),
+    value(times.base, answer[..column]),
+    answer[column],
+  )
+}
+
+proof fn split_units(base: Int, tens: Int, total: Int, answer_tens: Int, units: Int) {
+  require 0 <= units < base <= 16, total >= 0
+  claim (tens * base + total == answer_tens * base + units)
+    == (total % base == units and tens + total / base == answer_tens)
+}

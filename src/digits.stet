@@ -1,0 +1,16 @@
+// Number bases, and how their digits are written.
+
+// The bases stop at 16, which leaves the letters after F free to be commands.
+pub type Base = Int where 3 <= it <= 16
+pub type Digit = Int where 0 <= it < 16
+
+// Writes a number in `base`, with capital letters for the digits above 9.
+pub fn in_base(number: Int, base: Base) -> Text { number.to_radix(base, 1).upper_ascii() }
+
+pub fn glyph(digit: Digit) -> Text { in_base(digit, 16) }
+
+// Writes every digit, so leading zeros are kept.
+pub fn spell(digits: [Digit]) -> Text { digits.map(digit => glyph(digit)).join("") }
+
+expect in_base(21, 10) == "21" and in_base(23, 12) == "1B" and in_base(0, 7) == "0"
+expect spell([0, 0, 7, 10, 15]) == "007AF"
