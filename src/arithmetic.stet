@@ -83,3 +83,38 @@ proof fn split_units(base: Int, tens: Int, total: Int, answer_tens: Int, units: 
   claim (tens * base + total == answer_tens * base + units)
     == (total % base == units and tens + total / base == answer_tens)
 }
+
+// The carry that the digits from `column` on pass to their left.
+pub spec fn carry_from(times: Times, number: [Digit], column: Int) -> Int {
+  claim result >= 0
+  claim if is_in_base(times.base, number) { result < times.multiplier }
+  decreases number.size - column
+
+  if not 0 <= column < number.size { return 0 }
+  (times.multiplier * number[column] + carry_from(times, number, column + 1)) / times.base
+}
+
+// In a true product each column writes the answer's digit, and the first carries nothing.
+pub proof fn every_column_works(times: Times, number: [Digit], answer: [Digit], column: Int) {
+  require 0 <= column < number.size, number.size == answer.size
+  require is_in_base(times.base, number), is_in_base(times.base, answer)
+  require is_product(times, number, answer)
+  claim times.written(number[column], carry_from(times, number, column + 1)) == answer[column]
+  claim if column == 0 { carry_from(times, number, 0) == 0 }
+
+  left_part_balances(times, number, answer, column + 1)
+  one_column(times, number, answer, column, carry_from(times, number, column + 1))
+}
+
+proof fn left_part_balances(times: Times, number: [Digit], answer: [Digit], size: Int) {
+  require 0 <= size <= number.size, number.size == answer.size
+  require is_in_base(times.base, number), is_in_base(times.base, answer)
+  require is_product(times, number, answer)
+  claim balances(times, number, answer, size, carry_from(times, number, size))
+  decreases number.size - size
+
+  if size < number.size {
+    left_part_balances(times, number, answer, size + 1)
+    one_column(times, number, answer, size, carry_from(times, number, size + 1))
+  }
+}
