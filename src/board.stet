@@ -1,0 +1,169 @@
+// A puzzle in play: the ring, the tray and a pointer for each multiplier.
+//
+// The seats run clockwise. The number N is read from seat 0, and each answer from its pointer.
+import ./arithmetic { Times }
+import ./columns { Column }
+import ./digits { Base, Digit }
+
+// One multiplication. `start` is the seat that its pointer is on, and a bolted pointer is a clue
+// that can't be moved.
+pub data Row { times: Times, start: Size? = none, is_bolted: Bool = false }
+
+// `tiles` has the whole set, and the tray is whatever part of it isn't on a seat.
+pub type Board {
+  pub readonly base: Base,
+  pub readonly tiles: List<Digit>,
+  pub readonly seats: List<Digit?>,
+  pub readonly rows: List<Row>,
+}
+  claim @seats.size == @tiles.size > 0 and @rows.size > 0
+  claim arithmetic.is_in_base(@base, @tiles) and columns.is_partly_in_base(@base, @seats)
+  claim every row in @rows { row.times.base == @base and (row.start else 0) < @seats.size }
+  // The ring never has a tile that the set doesn't.
+  claim every digit in 0..16 {
+    @seats.count(seat => seat == digit) <= @tiles.count(it => it == digit)
+  }
+
+// Returns an empty ring with a seat for each tile.
+pub fn Board.new(base: Base, tiles: [Digit], rows: [Row]) -> Board {
+  require tiles.size > 0, rows.size > 0, tiles.all(tile => tile < base)
+  require rows.all(row => row.times.base == base and (row.start else 0) < tiles.size)
+
+  Board { base, tiles: tiles.sorted(), seats: List.filled(tiles.size, none), rows }
+}
+
+pub fn Board.size(self) -> Size { @seats.size }
+
+// How many tiles of this digit are in the tray.
+pub fn Board.left(self, digit: Digit) -> Size {
+  claim result + @seats.count(seat => seat == digit) == @tiles.count(it => it == digit)
+
+  @tiles.count(it => it == digit) - @seats.count(seat => seat == digit)
+}
+
+// Puts a tile from the tray on a seat, and any tile that was there goes back. Returns false if the
+// tray has no such tile.
+pub fn Board.place(edit self, seat: Size, digit: Digit) -> Bool {
+  require seat < @size()
+  claim result == ((old self).left(digit) > 0 or (old @seats)[seat] == digit)
+  claim if result { @seats[seat] == digit } else { @seats == old @seats }
+  claim every other in 0..@size() { other == seat or @seats[other] == (old @seats)[other] }
+  claim @tiles == old @tiles
+
+  if @left(digit) == 0 { return @seats[seat] == digit }
+  @seats[seat] = digit
+  true
+}
+
+pub fn Board.lift(edit self, seat: Size) {
+  require seat < @size()
+  claim @tiles == old @tiles
+
+  @seats[seat] = none
+}
+
+// Moves a row's pointer, or takes it off the ring. Returns false if it's bolted down.
+pub fn Board.point(edit self, row: Size, start: Size?) -> Bool {
+  require row < @rows.size, (start else 0) < @size()
+  claim @tiles == old @tiles
+
+  if @rows[row].is_bolted { return false }
+  @rows[row].start = start
+  true
+}
+
+// Turns the tiles clockwise by some seats. The pointers stay where they are, like N's.
+pub fn Board.turn(edit self, steps: Int) {
+  claim @tiles == old @tiles
+  claim every digit in 0..16 { @left(digit) == (old self).left(digit) }
+
+  first = (-steps).floor_mod(@size())
+  @seats = @seats[first..] + @seats[..first]
+}
+
+// Takes off everything that the player put on.
+pub fn Board.cleared(self) -> Board {
+  claim result.tiles == @tiles
+
+  rows = @rows.map(row => if row.is_bolted { row } else { Row { times: row.times } })
+  Board { base: @base, tiles: @tiles, seats: List.filled(@size(), none), rows }
+}
+
+// The seat that a column's answer is read from, with the pointer on `start`.
+pub fn Board.seat_under(self, column: Size, start: Size) -> Size { (start + column) % @size() }
+
+// The answer as it's read from a row's pointer, which is all gaps until that's placed.
+pub fn Board.answer(self, row: Size) -> List<Digit?> {
+  start = @rows[row].start else return List.filled(@size(), none)
+  @seats[start..] + @seats[..start]
+}
+
+pub fn Board.columns(self, row: Size) -> List<Column> {
+  require row < @rows.size
+
+  columns.columns(@rows[row].times, @seats, @answer(row))
+}
+
+// The ring's digits, if it's full.
+pub fn Board.ring(self) -> List<Digit>? {
+  claim (result is none) == @seats.has(none)
+  claim if result is some(ring) { columns.completes(ring, @seats) }
+
+  if @seats.has(none) { return none }
+  @seats.map(seat => seat else panic("no seat is empty"))
+}
+
+// Whether the ring is full, and this row's answer is the exact product.
+pub fn Board.is_right(self, row: Size) -> Bool {
+  require row < @rows.size
+  claim result == (@ring() is some(ring) and is_true_of(ring, @rows[row]))
+
+  ring = @ring() else return false
+  start = @rows[row].start else return false
+  @rows[row].times.gives(ring, ring[start..] + ring[..start])
+}
+
+// This is judged by arithmetic alone. A board doesn't know which ring its tiles came from.
+pub fn Board.is_solved(self) -> Bool {
+  claim result == (@ring() is some(ring) and every row in @rows { is_true_of(ring, row) })
+
+  for row in 0..@rows.size {
+    if not @is_right(row) { return false }
+  }
+
+  true
+}
+
+// The ring times the row's multiplier is the ring read from the row's pointer.
+spec fn is_true_of(ring: [Digit], row: Row) -> Bool {
+  row.start is some(start)
+    and start < ring.size
+    and arithmetic.is_product(row.times, ring, ring[start..] + ring[..start])
+}
+
+// While the tiles and a row's pointer are part of a valid ring, none of that row's columns is
+// marked wrong or blamed for its carry.
+pub proof fn a_valid_start_is_never_blamed(
+  board: Board,
+  row: Size,
+  ring: [Digit],
+  start: Size,
+  at: Size,
+) {
+  require row < board.rows.size, at < board.size(), start < board.size()
+  require arithmetic.is_in_base(board.base, ring), columns.completes(ring, board.seats)
+  require board.rows[row].start is none or board.rows[row].start == start
+  require arithmetic.is_product(board.rows[row].times, ring, ring[start..] + ring[..start])
+  claim if board.columns(row) returns shown {
+    shown[at].mark(board.rows[row].times) is :open | :works
+  }
+
+  columns.true_digits_are_never_blamed(
+    board.rows[row].times,
+    ring,
+    ring[start..] + ring[..start],
+    board.seats,
+    board.answer(row),
+    at,
+  )
+}
