@@ -24,9 +24,10 @@ pub type Board {
     @seats.count(seat => seat == digit) <= @tiles.count(it => it == digit)
   }
 
-// Returns an empty ring with a seat for each tile.
+// Returns an empty ring with a seat for each tile. A ring of zeros would be no puzzle, as every
+// pointer would work anywhere.
 pub fn Board.new(base: Base, tiles: [Digit], rows: [Row]) -> Board {
-  require tiles.size > 0, rows.size > 0, tiles.all(tile => tile < base)
+  require tiles.any(tile => tile > 0), rows.size > 0, tiles.all(tile => tile < base)
   require rows.all(row => row.times.base == base and (row.start else 0) < tiles.size)
 
   Board { base, tiles: tiles.sorted(), seats: List.filled(tiles.size, none), rows }

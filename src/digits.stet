@@ -12,5 +12,26 @@ pub fn glyph(digit: Digit) -> Text { in_base(digit, 16) }
 // Writes every digit, so leading zeros are kept.
 pub fn spell(digits: [Digit]) -> Text { digits.map(digit => glyph(digit)).join("") }
 
+// A set of digits, as one bit for each.
+pub type DigitSet { bits: u16 = 0 }
+
+pub fn DigitSet.empty() -> DigitSet { DigitSet {} }
+
+pub fn DigitSet.of(members: [Digit]) -> DigitSet {
+  var set = DigitSet {}
+  for digit in members { set.add(digit) }
+  set
+}
+
+pub fn DigitSet.add(edit self, digit: Digit) { @bits |= u16(1 << digit) }
+pub fn DigitSet.has(self, digit: Digit) -> Bool { (@bits & u16(1 << digit)) != 0 }
+pub fn DigitSet.is_empty(self) -> Bool { @bits == 0 }
+pub fn DigitSet.meets(self, other: DigitSet) -> Bool { (@bits & other.bits) != 0 }
+
+pub fn DigitSet.list(self) -> List<Digit> {
+  List.filled_by(16, digit => Digit(digit)).filter(digit => @has(digit))
+}
+
+expect DigitSet.of([15, 0, 7, 7]).list() == [0, 7, 15]
 expect in_base(21, 10) == "21" and in_base(23, 12) == "1B" and in_base(0, 7) == "0"
 expect spell([0, 0, 7, 10, 15]) == "007AF"

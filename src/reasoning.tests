@@ -1,0 +1,65 @@
+import ./digits { Base }
+import ./helpers { laid, puzzle }
+
+fn rings_of(position: Board) -> List<Text> {
+  found = solutions(position) else panic("there's no limit")
+  found.map(solution => digits.spell(solution.ring() else panic("it's solved"))).sorted()
+}
+
+expect rings_of(puzzle(10, "142857", [2, 3])) == ["142857", "285714"]
+expect rings_of(puzzle(10, "142857", [7])).is_empty()
+expect rings_of(puzzle(10, "076923", [3, 9])) == ["076923"]
+expect rings_of(laid(puzzle(10, "142857", [2, 3]), "2.....")) == ["285714"]
+expect solutions(puzzle(10, "142857", [2, 3]), max_deductions: 3) is none
+
+test "a large multiplier settles the first seat" {
+  :choice(choice) = deduce(puzzle(10, "142857", [6])) else panic("not a choice")
+  expect choice.open == [Move.tile(0, 1)]
+  expect choice.rejected.map(rejection => rejection.objection)
+    == List.filled(5, Objection.spills(0))
+}
+
+test "a column that's ready gives a tile" {
+  expect deduce(laid(puzzle(10, "142857", [2, 3]), ".....7", [2]))
+    == :ready(ReadyColumn { row: 0, column: 5, seat: 1, digit: 4 })
+}
+
+// The model: tries every number of this size with machine integers, and returns the valid rings
+// for each set of tiles. A ring such as 1313 is listed once for each way to place the pointers.
+fn valid_rings(base: Base, size: Size, multipliers: [Digit]) -> Map<Text, List<Text>> {
+  var by_tiles = Map<Text, List<Text>>()
+  for number in 1..base.pow(size) {
+    ring = digits.in_base(number, base).pad_start(size, '0')
+    var ways = 1
+    for multiplier in multipliers {
+      product = digits.in_base(number * multiplier, base).pad_start(size, '0')
+      ways *= range(size).count(start => "{ring[start..]}{ring[..start]}" == product)
+    }
+
+    tiles = ring.bytes.sorted().into_text() else panic("they're ASCII")
+    by_tiles.get_or_insert(tiles, []).append(List.filled(ways, ring))
+  }
+
+  by_tiles
+}
+
+fn range(size: Size) -> List<Int> { List.filled_by(size, at => at) }
+
+test "for every small tray, reasoning finds just the rings that trying every number does" {
+  set_time_limit(120s)
+  (base, size) = each((3, 8), (4, 6), (5, 6), (7, 4), (8, 4), (9, 4), (10, 4), (12, 4), (16, 3))
+  var count = 0
+  for multiplier in 2..base {
+    for other in multiplier..min(multiplier + 2, base) {
+      var multipliers: List<Digit> = [multiplier]
+      multipliers.push_unique(other)
+      for tiles, rings in valid_rings(base, size, multipliers) {
+        expect rings_of(puzzle(base, tiles, multipliers)) == rings
+        count += rings.size
+      }
+    }
+  }
+
+  // Base 10 has no ring this short, and that's worth finding too.
+  expect (count > 0) == (base != 10)
+}
