@@ -1,0 +1,65 @@
+import ./helpers { laid, puzzle }
+import ./digits
+
+fn sevenths() -> Board { puzzle(10, "142857", [2, 3]) }
+
+fn last_ring(steps: [Step]) -> Text {
+  last = steps.last() else panic("a lesson has steps")
+  expect last.point is :solved and last.after.is_solved()
+  digits.spell(last.after.ring() else panic("it's solved"))
+}
+
+test "the classic ring takes no guesses" {
+  steps = teach(puzzle(10, "142857", [3, 4, 5, 6]))
+  expect last_ring(steps) == "142857" and steps.all(step => step.supposed.is_empty())
+  expect steps.size == 6 + 4 + 1
+}
+
+test "a lesson carries on from what the player has placed" {
+  expect last_ring(teach(laid(sevenths(), "1....."))) == "142857"
+  expect last_ring(teach(laid(sevenths(), "2....."))) == "285714"
+}
+
+test "a guess that fails is taken back" {
+  steps = teach(puzzle(10, "076923", [3]))
+  retry = steps.first_where(step => step.point is :retry(_, _, _)) else panic("no guess failed")
+  expect steps.any(step => step.point is :suppose(_) and step.before == retry.before)
+}
+
+test "from a dead end, only what differs from the nearest ring is taken back" {
+  steps = teach(laid(sevenths(), "2857.1", [2, 3]))
+  expect steps[0].point is :broken(_)
+  expect steps[1].point == :take_back([Move.tile(5, 1), Move.pointer(1, 3)])
+  expect last_ring(steps) == "285714"
+}
+
+test "a dead end that isn't obvious is announced before it's reasoned about" {
+  expect teach(laid(sevenths(), "..4...")).first()?.point == :warn([Move.tile(2, 4)])
+}
+
+type Seat = Int where 0 <= it < 6
+
+test "from any position, what's taught as certain is true of every valid ring that's left" (
+  tiles: List<(Seat, Seat)>,
+  starts: (Seat?, Seat?),
+) {
+  var position = sevenths()
+  for (seat, tile) in tiles.first_items(6) { _ = position.place(seat, position.tiles[tile]) }
+  _ = position.point(0, starts.0)
+  _ = position.point(1, starts.1)
+
+  steps = teach(position)
+  expect last_ring(steps) is "142857" | "285714"
+
+  rings = ["142857", "285714"].map(ring => laid(sevenths(), ring, [2, 1]))
+  is_alive = rings.any(ring => differences(position, ring).is_empty())
+  expect steps.any(step => step.point is :take_back(_)) == not is_alive
+  for step in steps {
+    for ring in rings.filter(ring => differences(step.before, ring).is_empty()) {
+      expect step.point is not :broken(_) | :stuck(_)
+      if step.point is :ready(_) | :forced(_) | :retry(_, _, true) {
+        expect differences(step.after, ring).is_empty()
+      }
+    }
+  }
+}
