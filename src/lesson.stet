@@ -19,7 +19,7 @@ pub data Step { point: Point, before: Board, after: Board, supposed: List<Move> 
 
 pub fn teach(position: Board) -> List<Step> {
   var steps = List<Step>()
-  if follow(position, [], edit steps) { return steps }
+  if follow(position, [], none, edit steps) { return steps }
 
   mistakes = fewest_mistakes(position)
   mended = without(position, mistakes)
@@ -28,31 +28,44 @@ pub fn teach(position: Board) -> List<Step> {
   }
 
   steps.push(Step { point: :take_back(mistakes), before: position, after: mended })
-  if not follow(mended, [], edit steps) { panic("what's left is part of a valid ring") }
+  if not follow(mended, [], none, edit steps) { panic("what's left is part of a valid ring") }
   steps
 }
 
+// Whether the lesson from this position reaches a valid ring in so many steps.
+pub fn is_solved_within(position: Board, max_steps: Int) -> Bool {
+  var steps = List<Step>()
+  follow(position, [], max_steps, edit steps)
+}
+
 // Adds the steps that lead on from `start`, and returns whether they reach a valid ring.
-fn follow(start: Board, supposed: [Move], edit steps: List<Step>) -> Bool {
+fn follow(start: Board, supposed: [Move], max_steps: Int?, edit steps: List<Step>) -> Bool {
   var current = start
   loop {
+    if max_steps is some(limit) and steps.size >= limit { return false }
     point: Point = match reasoning.deduce(current) {
       :solved => :solved
       :broken(objection) => :broken(objection)
       :ready(ready) => :ready(ready)
       :choice(choice) if choice.open.is_empty() => :stuck(choice)
       :choice(choice) if choice.open.size == 1 => :forced(choice)
-      :choice(choice) => return try_each(current, choice, supposed, edit steps)
+      :choice(choice) => return try_each(current, choice, supposed, max_steps, edit steps)
     }
 
-    before = current
+    before = copy current
     if point.move() is some(move) { current = reasoning.after(current, move) }
     steps.push(Step { point, before, after: current, supposed })
     if point.move() is none { return point is :solved }
   }
 }
 
-fn try_each(fork: Board, choice: Choice, supposed: [Move], edit steps: List<Step>) -> Bool {
+fn try_each(
+  fork: Board,
+  choice: Choice,
+  supposed: [Move],
+  max_steps: Int?,
+  edit steps: List<Step>,
+) -> Bool {
   for at, move in choice.open {
     // Once the others have failed, the last answer is no longer a guess.
     is_last = at == choice.open.size - 1
@@ -65,9 +78,9 @@ fn try_each(fork: Board, choice: Choice, supposed: [Move], edit steps: List<Step
       :retry(choice.open[at - 1], move, is_last)
     }
 
-    after = reasoning.after(fork, move)
+    after = reasoning.after(copy fork, move)
     steps.push(Step { point, before: fork, after, supposed: guesses })
-    if follow(after, guesses, edit steps) { return true }
+    if follow(after, guesses, max_steps, edit steps) { return true }
   }
 
   false

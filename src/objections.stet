@@ -1,8 +1,9 @@
 // Reasons why a position can't become a valid ring, each of which a person can check at a glance.
 //
 // These go further than the marks on the columns, since they also ask what the tray can supply.
+import ./arithmetic { Times }
 import ./board { Board }
-import ./columns
+import ./columns { Carry }
 import ./digits { DigitSet }
 
 pub type Objection =
@@ -14,9 +15,14 @@ pub type Objection =
 
 // The digits that each seat could hold: its own tile, or else any in the tray.
 pub fn seat_digits(position: Board) -> List<DigitSet> {
-  var tray = DigitSet.empty()
+  var left = [0; 16], tray = DigitSet.empty()
+  for tile in position.tiles { left[tile] += 1 }
+  for seat in position.seats {
+    if seat is some(tile) { left[tile] -= 1 }
+  }
+
   for digit in 0..position.base {
-    if position.left(digit) > 0 { tray.add(digit) }
+    if left[digit] > 0 { tray.add(digit) }
   }
 
   position.seats.map(seat => if seat is some(digit) { DigitSet.of([digit]) } else { tray })
@@ -25,28 +31,44 @@ pub fn seat_digits(position: Board) -> List<DigitSet> {
 // The digits that each column of a row could write, going only by N. The first column has none if
 // the product is sure to spill.
 pub fn written_digits(position: Board, row: Size) -> List<DigitSet> {
-  times = position.rows[row].times
-  tops = seat_digits(position)
-  passed = columns.carries(times, position.seats)
-  List.filled_by(position.size(), at => {
-    var written = DigitSet.empty()
-    for top in 0..times.base {
-      if not tops[at].has(top) { continue }
-      for carry in passed[at + 1].low..=passed[at + 1].high {
-        if at > 0 or times.carried(top, carry) == 0 { written.add(times.written(top, carry)) }
-      }
-    }
+  written_from(position, row, seat_digits(position))
+}
 
-    written
-  })
+fn written_from(position: Board, row: Size, tops: [DigitSet]) -> List<DigitSet> {
+  times = position.rows[row].times
+  passed = columns.carries(times, position.seats)
+  var written = List<DigitSet>()
+  for at in 0..position.size() {
+    // A long ring is mostly runs of empty seats, whose columns are all alike.
+    if at > 1 and tops[at] == tops[at - 1] and passed[at + 1] == passed[at] {
+      written.push(written[at - 1])
+    } else {
+      written.push(column_digits(times, tops[at], passed[at + 1], is_first: at == 0))
+    }
+  }
+
+  written
+}
+
+fn column_digits(times: Times, tops: DigitSet, given: Carry, is_first: Bool) -> DigitSet {
+  var written = DigitSet.empty()
+  for top in 0..times.base {
+    if not tops.has(top) { continue }
+    for carry in given.low..=given.high {
+      if not is_first or times.carried(top, carry) == 0 { written.add(times.written(top, carry)) }
+    }
+  }
+
+  written
 }
 
 // Returns the simplest objection to a position, if there's any.
 pub fn objection_to(position: Board) -> Objection? {
+  seats = seat_digits(position)
   var written = List<List<DigitSet>>()
   for row in 0..position.rows.size {
     if shares_a_seat(position, row) { return :shared_seat(row) }
-    written.push(written_digits(position, row))
+    written.push(written_from(position, row, seats))
     if written[row][0].is_empty() { return :spills(row) }
   }
 
@@ -57,7 +79,6 @@ pub fn objection_to(position: Board) -> Objection? {
     }
   }
 
-  seats = seat_digits(position)
   for row, product in written {
     start = position.rows[row].start else continue
     if last_misfit(product, seats, start) is some(column) { return :misfit(row, column) }

@@ -83,7 +83,7 @@ fn questions(position: Board) -> List<Question> {
 fn consider(position: Board, question: Question) -> Choice {
   var choice = Choice { question, open: [], rejected: [] }
   for move in answers(position, question) {
-    match objections.objection_to(after(position, move)) {
+    match objections.objection_to(after(copy position, move)) {
       some(objection) => choice.rejected.push(Rejection { move, objection })
       none => choice.open.push(move)
     }
