@@ -1,0 +1,83 @@
+// The player's side of a puzzle: the cursor, the chosen product, and what can be undone.
+import ./board { Board }
+import ./digits { Digit }
+
+pub type Refusal = not_in_base(Digit) | no_such_tile(Digit) | all_placed(Digit) | bolted | no_undo
+
+pub table Direction | step: Int {
+  clockwise         | 1
+  anticlockwise     | -1
+}
+
+// After a tile is placed, the cursor carries on in `direction`, the way it was last moved. So N can
+// be typed from the left, or worked out from the units. `refusal` says why the last action did
+// nothing.
+pub type Game {
+  pub readonly board: Board,
+  pub readonly cursor: Size = 0,
+  pub readonly row: Size = 0,
+  pub refusal: Refusal? = none,
+  direction: Direction = :clockwise,
+  past: List<Frozen<Board>> = [],
+}
+
+pub fn Game.new(take puzzle: Board) -> Game { Game { board: puzzle } }
+
+pub fn Game.move_cursor(edit self, direction: Direction) {
+  @direction = direction
+  @cursor = (@cursor + direction.step).floor_mod(@board.size())
+}
+
+pub fn Game.jump_to_end(edit self, is_last: Bool) {
+  @cursor = if is_last { @board.size() - 1 } else { 0 }
+  @direction = if is_last { :anticlockwise } else { :clockwise }
+}
+
+pub fn Game.choose_row(edit self, step: Int) { @row = (@row + step).floor_mod(@board.rows.size) }
+
+pub fn Game.place(edit self, digit: Digit) {
+  var next = @board
+  if next.place(@cursor, digit) {
+    @adopt(next)
+    @move_cursor(@direction)
+  } else if digit >= @board.base {
+    @refusal = :not_in_base(digit)
+  } else {
+    @refusal = if @board.tiles.has(digit) { :all_placed(digit) } else { :no_such_tile(digit) }
+  }
+}
+
+pub fn Game.lift(edit self) {
+  var next = @board
+  next.lift(@cursor)
+  @adopt(next)
+}
+
+// Brings the chosen product's pointer to the cursor, or takes it off if it's there already.
+pub fn Game.toggle_pointer(edit self) {
+  var next = @board
+  start: Size? = if next.rows[@row].start == @cursor { none } else { @cursor }
+  if next.point(@row, start) { @adopt(next) } else { @refusal = :bolted }
+}
+
+pub fn Game.turn(edit self, direction: Direction) {
+  var next = @board
+  next.turn(direction.step)
+  @adopt(next)
+}
+
+pub fn Game.clear(edit self) { @adopt(@board.cleared()) }
+
+// Moves to another position of the same puzzle, as one step that can be undone.
+pub fn Game.adopt(edit self, take next: Board) {
+  require next.tiles == @board.tiles, next.rows.size == @board.rows.size
+
+  if next != @board { @past.push(Frozen.of(replace(edit @board, next))) }
+}
+
+pub fn Game.undo(edit self) {
+  match @past.pop() {
+    some(earlier) => @board = earlier.into_owned()
+    none => @refusal = :no_undo
+  }
+}

@@ -1,0 +1,56 @@
+import ./helpers { number, partial, puzzle }
+
+fn after_typing(text: Str, take game: Game = Game.new(puzzle(10, "142857", [2, 3]))) -> Game {
+  for digit in number(text) { game.place(digit) }
+  game
+}
+
+test "the cursor carries on the way it was last moved" {
+  var game = after_typing("14")
+  for _ in 0..3 { game.move_cursor(:anticlockwise) }
+  expect after_typing("75", game).board.seats == partial("14..57")
+}
+
+test "a tile that's refused says why, and leaves the cursor" {
+  expect after_typing("A").refusal == :not_in_base(10)
+  expect after_typing("3").refusal == :no_such_tile(3)
+  expect after_typing("11").refusal == :all_placed(1) and after_typing("11").cursor == 1
+}
+
+test "a pointer is put down and picked up with the same action" {
+  var game = after_typing("1")
+  game.choose_row(-1)
+  game.toggle_pointer()
+  expect game.board.rows[1].start == 1
+  game.toggle_pointer()
+  expect game.board.rows[1].start is none
+}
+
+type Action = place(Digit) | move(Direction) | choose | lift | point | turn(Direction) | clear
+
+test "no tile is lost, and undo leads back through every position" (actions: List<Action>) {
+  var game = Game.new(puzzle(10, "0112", [2, 3])), positions: List<Board> = [game.board]
+  for action in actions {
+    match action {
+      :place(digit) => game.place(digit % 4)
+      :move(direction) => game.move_cursor(direction)
+      :choose => game.choose_row(1)
+      :lift => game.lift()
+      :point => game.toggle_pointer()
+      :turn(direction) => game.turn(direction)
+      :clear => game.clear()
+    }
+
+    var everything = game.board.seats.filter_map(seat => seat)
+    for digit in 0..16 { everything.grow_by(game.board.left(digit), digit) }
+    expect everything.sorted() == number("0112")
+    if positions.last() != game.board { positions.push(game.board) }
+  }
+
+  for position in reverse positions {
+    expect game.board == position
+    game.undo()
+  }
+
+  expect game.refusal == :no_undo
+}
