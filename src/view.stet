@@ -6,6 +6,7 @@ import ./board { Board }
 import ./digits
 import ./ring_view
 import ./scene { Scene }
+import ./sums_view
 
 const min_columns = 80
 const min_rows = 24
@@ -52,6 +53,11 @@ fn draw_scene(edit frame: Frame, shown: Scene) {
   var ring = Frame.new((ring_view.width, ring_view.height))
   ring_view.draw(edit ring, shown)
   frame.put_frame(0, 1, ring)
+
+  var sums = Frame.new((frame.columns - ring_view.width, sums_view.height))
+  sums_view.draw(edit sums, shown)
+  frame.put_frame(ring_view.width, 0, sums)
+
   draw_tray(edit frame, shown.board)
 }
 
