@@ -9,7 +9,7 @@ pub const height = 13
 const hub = (17, 6)
 
 // A longer ring turns to keep the cursor at the top, and its far side is out of sight.
-const max_slots = 18
+pub const max_slots = 18
 
 // An ellipse's half width and half height. A cell is about twice as tall as it's wide.
 data Orbit { columns: F64, rows: F64 }

@@ -71,7 +71,7 @@ fn draw_product(edit frame: Frame, shown: Scene, window: Window, row: Size, top:
   for at in window.first..window.end {
     column = all_columns[at]
     cell = window.cell_of(at)
-    draw_carry(edit frame, cell, top, column, times)
+    draw_carry(edit frame, cell, top, column, times, window.pitch)
 
     // The seat under the cursor is lit wherever it's read.
     is_current =
@@ -122,13 +122,13 @@ fn draw_labels(edit frame: Frame, shown: Scene, row: Size, top: Int) {
 }
 
 // A carry is shown once N's digits settle it. Until then, the one that the column needs is faint.
-fn draw_carry(edit frame: Frame, cell: Int, line: Int, column: Column, times: Times) {
+fn draw_carry(edit frame: Frame, cell: Int, line: Int, column: Column, times: Times, pitch: Int) {
   if column.carry.is_known() {
     style = if column.mark(times) == :clash { scene.doubtful } else { Style {} }
     frame.put(cell, line, digits.glyph(column.carry.low), style)
   } else if column.needed_carry(times) is some(needed) {
     frame.put(cell, line, digits.glyph(needed), Style { ..scene.faint, italic: true })
-    frame.put(cell - 1, line, "?", scene.faint)
+    if pitch > 2 { frame.put(cell - 1, line, "?", scene.faint) }
   }
 }
 

@@ -1,16 +1,19 @@
 // Lays out the screen: the ring and the sums side by side, then the tray, some words and the keys.
 import extra/term_ui as ui
-import extra/tui { Frame, Key, Style }
+import extra/tui { Frame, Key, Run, Style }
 import ./app { App }
 import ./board { Board }
+import ./commentary
 import ./digits
 import ./ring_view
 import ./scene { Scene }
 import ./sums_view
+import ./words { Passage, Tone }
 
 const min_columns = 80
 const min_rows = 24
 const tray_row = 14
+const passage_row = 16
 
 const play_keys = [
   ("←→", "seat"),
@@ -46,6 +49,7 @@ fn draw(edit frame: Frame, state: App) {
     row: state.game.row,
   })
 
+  draw_passage(edit frame, commentary.on_game(state.game))
   draw_keys(edit frame, play_keys)
 }
 
@@ -81,6 +85,23 @@ fn draw_tray(edit frame: Frame, position: Board) {
     if is_counted and position.left(digit) > 0 {
       frame.put(column - 4, tray_row + 1, "×{position.left(digit)}", scene.faint)
     }
+  }
+}
+
+table tone_style(tone: Tone) -> Style {
+  :plain    => Style { bold: true }
+  :good     => scene.good
+  :doubtful => scene.doubtful
+  :bad      => scene.bad
+}
+
+fn draw_passage(edit frame: Frame, passage: Passage) {
+  frame.put(0, passage_row, "─".repeat(frame.columns), scene.faint)
+  frame.put(1, passage_row, " {passage.heading} ", tone_style(passage.tone))
+
+  lines = passage.lines.flat_map(line => tui.wrap([Run { text: line }], frame.columns - 2))
+  for at, line in lines.first_items(frame.rows - passage_row - 2) {
+    frame.put_row(1, passage_row + 1 + at, line)
   }
 }
 

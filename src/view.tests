@@ -45,3 +45,8 @@ test "a long ring shows the seats near the cursor, and counts its tiles" {
 test "a window that's too small says so" {
   expect screen_after("", size: (40, 10)).contains("80×24")
 }
+
+test "a refusal is shown until the next key" {
+  expect screen_after("3").contains("This puzzle has no 3 tile")
+  expect not screen_after("3{right}").contains("no 3 tile")
+}
