@@ -69,8 +69,10 @@ pub fn objection_to(position: Board) -> Objection? {
   for row in 0..position.rows.size {
     if shares_a_seat(position, row) { return :shared_seat(row) }
     written.push(written_from(position, row, seats))
-    if written[row][0].is_empty() { return :spills(row) }
   }
+
+  // The last row has the largest multiplier, so blaming it gives one reason for many tiles.
+  if written.find_last_where(product => product[0].is_empty()) is some(row) { return :spills(row) }
 
   tiles = DigitSet.of(position.tiles)
   for row, product in written {
