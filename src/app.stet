@@ -3,18 +3,26 @@ import extra/tui { Key }
 import ./board { Board }
 import ./digits { Digit }
 import ./game { Game }
+import ./walkthrough { Walkthrough }
 
-pub type App { pub readonly game: Game }
+pub type Mode = playing | learning(Walkthrough)
+
+pub type App { pub readonly game: Game, pub readonly mode: Mode = :playing }
 
 pub fn App.new(take puzzle: Board) -> App { App { game: Game.new(puzzle) } }
 
-pub fn App.press(edit self, key: Key) {
+// Returns false if the key means nothing here.
+pub fn App.press(edit self, key: Key) -> Bool {
   @game.refusal = none
-  if key is :char(letter) and letter.to_digit(16) is some(digit) {
-    return @game.place(Digit(digit))
+  match copy @mode {
+    :playing => @press_in_play(key)
+    :learning(place) => @press_in_lesson(key, place)
   }
+}
 
+fn App.press_in_play(edit self, key: Key) -> Bool {
   match key {
+    :char(letter) if letter.to_digit(16) is some(digit) => @game.place(Digit(digit))
     :right => @game.move_cursor(:clockwise)
     :left => @game.move_cursor(:anticlockwise)
     :home => @game.jump_to_end(is_last: false)
@@ -27,6 +35,26 @@ pub fn App.press(edit self, key: Key) {
     :char('<' | ',') => @game.turn(:anticlockwise)
     :char('u') => @game.undo()
     :char('r') => @game.clear()
-    else => {}
+    :char('t') => @mode = :learning(Walkthrough.new(@game.board))
+    else => return false
   }
+
+  true
+}
+
+// A lesson leaves the player's own board alone, unless they keep what it shows.
+fn App.press_in_lesson(edit self, key: Key, take place: Walkthrough) -> Bool {
+  match key {
+    :right | :char(' ' | 't') => place.go_to(place.at + 1)
+    :left | :backspace => place.go_to(place.at - 1)
+    :home => place.go_to(0)
+    :end => place.go_to(place.size() - 1)
+    :tab => place.skip()
+    :enter => @game.adopt(place.step().after)
+    :escape => {}
+    else => return false
+  }
+
+  @mode = if key is :enter | :escape { :playing } else { :learning(place) }
+  true
 }

@@ -5,22 +5,34 @@ import ./app { App }
 import ./board { Board }
 import ./commentary
 import ./digits
+import ./game { Game }
 import ./ring_view
 import ./scene { Scene }
 import ./sums_view
+import ./teacher
+import ./walkthrough { Walkthrough }
 import ./words { Passage, Tone }
 
 const min_columns = 80
 const min_rows = 24
 const tray_row = 14
-const passage_row = 16
+const scene_rows = 16
 
 const play_keys = [
   ("←→", "seat"),
   ("0-F", "tile"),
   ("↑↓", "product"),
   ("Space", "pointer"),
+  ("t", "teach"),
   ("q", "quit"),
+]
+
+const lesson_keys = [
+  ("←→", "step"),
+  ("Tab", "skip"),
+  ("↑↓", "scroll"),
+  ("Enter", "keep this board"),
+  ("Esc", "back to mine"),
 ]
 
 // This runs again after every key or timer, so it changes the state only inside a handler.
@@ -28,32 +40,49 @@ pub fn show(edit state: App) {
   ui.intercept_keys(event => {
     :key(key, :plain) = event else return false
     lower: Key = if key is :char(letter) { :char(letter.lower_ascii()) } else { key }
-    if lower == :char('q') { ui.quit() } else { state.press(lower) }
+    if lower != :char('q') { return state.press(lower) }
+    ui.quit()
     true
   })
 
-  ui.canvas((edit frame) => draw(edit frame, state))
+  ui.with_size((columns, rows) => {
+    if columns < min_columns or rows < min_rows {
+      return ui.text("Please enlarge this window to {min_columns}×{min_rows}, or press q to quit.")
+    }
+
+    match state.mode {
+      :playing => show_game(state.game)
+      :learning(place) => show_lesson(place)
+    }
+  })
 }
 
-fn draw(edit frame: Frame, state: App) {
-  if frame.columns < min_columns or frame.rows < min_rows {
-    frame.put(0, 0, "Please enlarge this", Style {})
-    frame.put(0, 1, "window to {min_columns}×{min_rows}.", Style {})
-    return frame.put(0, 2, "q quits.", scene.faint)
+fn show_game(played: Game) {
+  show_scene(Scene { board: played.board, seat: played.cursor, row: played.row })
+  show_passage(commentary.on_game(played))
+  show_keys(play_keys)
+}
+
+fn show_lesson(place: Walkthrough) {
+  step = place.step()
+  var passage = teacher.explain(step)
+  if step.point is not :solved | :suppose(_) | :retry(_, _, false) and step.supposed.size > 0 {
+    guesses = step.supposed.map(move => teacher.statement(step.after, move))
+    passage.lines.push("(This supposes that {words.listed(guesses, "and")}.)")
   }
 
-  frame.put(1, 0, "The Carousel of Digits", Style { bold: true })
-  draw_scene(edit frame, Scene {
-    board: state.game.board,
-    seat: state.game.cursor,
-    row: state.game.row,
-  })
+  show_scene(place.scene())
+  show_passage(passage, corner: "step {place.at + 1} of {place.size()}")
+  show_keys(lesson_keys)
+}
 
-  draw_passage(edit frame, commentary.on_game(state.game))
-  draw_keys(edit frame, play_keys)
+fn show_scene(shown: Scene) {
+  ui.canvas(height: :fixed(scene_rows), (edit frame) => draw_scene(edit frame, shown))
 }
 
 fn draw_scene(edit frame: Frame, shown: Scene) {
+  frame.put(1, 0, "The Carousel of Digits", Style { bold: true })
+
   var ring = Frame.new((ring_view.width, ring_view.height))
   ring_view.draw(edit ring, shown)
   frame.put_frame(0, 1, ring)
@@ -95,20 +124,27 @@ table tone_style(tone: Tone) -> Style {
   :bad      => scene.bad
 }
 
-fn draw_passage(edit frame: Frame, passage: Passage) {
-  frame.put(0, passage_row, "─".repeat(frame.columns), scene.faint)
-  frame.put(1, passage_row, " {passage.heading} ", tone_style(passage.tone))
+fn show_passage(passage: Passage, corner: Str = "") {
+  ui.canvas(height: :fixed(1), (edit frame) => {
+    frame.put(0, 0, "─".repeat(frame.columns), scene.faint)
+    frame.put(1, 0, " {passage.heading} ", tone_style(passage.tone))
+    if not corner.is_empty() {
+      frame.put(frame.columns - corner.size - 3, 0, " {corner} ", Style {})
+    }
+  })
 
-  lines = passage.lines.flat_map(line => tui.wrap([Run { text: line }], frame.columns - 2))
-  for at, line in lines.first_items(frame.rows - passage_row - 2) {
-    frame.put_row(1, passage_row + 1 + at, line)
-  }
+  // Under a new name, the words are shown from the top again.
+  ui.scroll("{passage.heading} {corner}", () => ui.column(padding: (1, 0), () => {
+    for line in passage.lines { ui.text(line) }
+  }))
 }
 
-fn draw_keys(edit frame: Frame, keys: [(Str, Str)]) {
-  frame.put(0, frame.rows - 1, " ", Style {})
+fn show_keys(keys: [(Str, Str)]) {
+  var runs: List<Run> = [Run { text: " " }]
   for (key, action) in keys {
-    frame.append(key, Style { bold: true })
-    frame.append(" {action}  ", scene.faint)
+    runs.push(Run { text: key, style: Style { bold: true } })
+    runs.push(Run { text: " {action}  ", style: scene.faint })
   }
+
+  ui.styled_text(runs, wraps: false)
 }

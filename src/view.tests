@@ -50,3 +50,28 @@ test "a refusal is shown until the next key" {
   expect screen_after("3").contains("This puzzle has no 3 tile")
   expect not screen_after("3{right}").contains("no 3 tile")
 }
+
+const escape = "\x1b"
+const end = "\x1b[F"
+
+test "the teacher shows one step at a time, on the board" {
+  first = screen_after("1t")
+  expect first.contains("Seat 2 is 4") and first.contains("[4]") and first.contains("step 1 of 8")
+  expect screen_after("1t  {left}").contains("step 2 of 8")
+  expect screen_after("1t{left}").contains("step 1 of 8")
+  expect screen_after("1t{end} ").contains("step 8 of 8")
+}
+
+test "a lesson changes the player's board only if it's kept, and that can be undone" {
+  expect screen_after("1t{end}{escape}") == screen_after("1")
+  expect screen_after("1t{end}\r").contains("Solved!")
+  expect screen_after("1t{end}\ru") == screen_after("1")
+}
+
+test "a step that rests on a guess says so" {
+  expect screen_after("t ").contains("(This supposes that seat 1 is 1.)")
+}
+
+test "Tab skips the proof of a dead end" {
+  expect screen_after("{right}{right}4t\t").contains("Lift the 4 on seat 3.")
+}

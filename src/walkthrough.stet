@@ -1,0 +1,57 @@
+// The player's place in a lesson.
+import ./board { Board }
+import ./lesson { Step }
+import ./reasoning
+import ./scene { Scene }
+
+// The steps are frozen because the whole state is copied at every key.
+pub type Walkthrough { steps: Frozen<List<Step>>, pub readonly at: Size = 0 }
+
+pub fn Walkthrough.new(position: Board) -> Walkthrough {
+  Walkthrough { steps: Frozen.of(lesson.teach(position)) }
+}
+
+pub fn Walkthrough.size(self) -> Size { @steps.size }
+pub fn Walkthrough.step(self) -> read Step { @steps[@at] }
+
+pub fn Walkthrough.go_to(edit self, at: Int) { @at = at.clamp(0, @size() - 1) }
+
+// Passes over a run of plain column work, or over the whole proof that the player is at a dead end.
+pub fn Walkthrough.skip(edit self) {
+  if @step().point is :warn(_) {
+    return @go_to(@steps.find_where(step => step.point is :take_back(_)) else panic("it follows"))
+  }
+
+  @go_to(@at + 1)
+  while @step().point is :ready(_) { @at += 1 }
+}
+
+// The position after this step, with the seat and the product that it's about.
+pub fn Walkthrough.scene(self) -> Scene {
+  step = @step()
+  (seat, row) = subject(step)
+  Scene { board: step.after, seat, row }
+}
+
+fn subject(step: Step) -> (Size, Size?) {
+  match step.point {
+    :ready(ready) => (ready.seat, ready.row)
+    :forced(choice) | :suppose(choice) => subject_of(choice.open[0])
+    :retry(_, next, _) => subject_of(next)
+    :warn(mistakes) | :take_back(mistakes) => subject_of(mistakes[0])
+    :stuck(choice) => match choice.question {
+      :tile_on(seat) => (seat, none)
+      :pointer_of(row) => (0, row)
+    }
+    :broken(:no_tile(row, column) | :misfit(row, column)) => (column, row)
+    :broken(:shared_seat(row) | :spills(row) | :unreadable(row)) => (0, row)
+    :solved => (0, none)
+  }
+}
+
+fn subject_of(move: reasoning.Move) -> (Size, Size?) {
+  match move {
+    :tile(seat, _) => (seat, none)
+    :pointer(row, start) => (start, row)
+  }
+}
