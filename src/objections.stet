@@ -103,7 +103,7 @@ fn shares_a_seat(position: Board, row: Size) -> Bool {
 }
 
 // The rightmost column that can't be read off the ring, with the pointer on `start`.
-fn last_misfit(product: [DigitSet], seats: [DigitSet], start: Size) -> Size? {
+pub fn last_misfit(product: [DigitSet], seats: [DigitSet], start: Size) -> Size? {
   for column, written in reverse product {
     if not written.meets(seats[(start + column) % seats.size]) { return column }
   }

@@ -1,5 +1,6 @@
 // Puts the steps of a lesson into words. The heading is the conclusion, and the lines are why.
 import ./board { Board }
+import ./columns
 import ./digits { Digit, DigitSet, glyph }
 import ./lesson { Step }
 import ./objections { Objection }
@@ -132,35 +133,61 @@ fn reason(position: Board, objection: Objection) -> Text {
     :shared_seat(_) => "different multiples of N can't start at the same seat"
     :spills(row) => "{words.product(position, row)} would need more than {position.size()} digits"
     :no_tile(row, column) => "{column_gives(position, row, column)}, but there's no such tile"
-    :misfit(row, column) => {
-      start = position.rows[row].start else panic("a misfit is read from a pointer")
-      seat = position.seat_under(column, start)
-      trouble = match position.seats[seat] {
-        some(digit) => "{words.seat(seat)} is {glyph(digit)}"
-        none => "the tray has none for {words.seat(seat)}"
-      }
-
-      "{column_gives(position, row, column)}, but {trouble}"
-    }
-    :unreadable(row) =>
-      "{words.product(position, row)} would be {pattern(position, row)}, which fits from no seat"
+    :misfit(row, column) => on_misfit(position, row, column)
+    :unreadable(row) => on_unreadable(position, row)
   }
 }
 
-fn column_gives(position: Board, row: Size, at: Size) -> Text {
-  written = words.one_of(objections.written_digits(position, row)[at].list())
+fn on_misfit(position: Board, row: Size, column: Size) -> Text {
+  start = position.rows[row].start else panic("a misfit is read from a pointer")
+  seat = position.seat_under(column, start)
+  gives = column_gives(position, row, column)
+  digit = position.seats[seat] else return "{gives}, but the tray has none for {words.seat(seat)}"
+  if is_vague(objections.written_digits(position, row)[column]) {
+    "{column_terms(position, row, column)} can't end in the {glyph(digit)} on {words.seat(seat)}"
+  } else {
+    "{gives}, but {words.seat(seat)} is {glyph(digit)}"
+  }
+}
+
+// The pattern leaves out the vague columns. So a seat that it seems to fit gets a reason of its
+// own.
+fn on_unreadable(position: Board, row: Size) -> Text {
+  anything = DigitSet.of(position.tiles)
+  shown =
+    objections.written_digits(position, row).map(set => if is_vague(set) { anything } else { set })
+  seats = objections.seat_digits(position)
+
+  var text =
+    "{words.product(position, row)} would be {pattern(position, row)}, which fits from no seat"
+  for start in 1..position.size() {
+    if objections.last_misfit(shown, seats, start) is not none { continue }
+    tried = reasoning.after(copy position, :pointer(row, start))
+    objection = objections.objection_to(tried) else panic("the product fits from no seat")
+    text.add(". From {words.seat(start)}: {reason(tried, objection)}")
+  }
+
+  text
+}
+
+fn column_terms(position: Board, row: Size, at: Size) -> Text {
   column = position.columns(row)[at]
-  multiplier = glyph(position.rows[row].times.multiplier)
   var carry = words.carry_range(column.carry)
   if not column.carry.is_known() { carry = "({carry})" }
   plus = if column.carry.high == 0 { "" } else { " + {carry}" }
   top = if column.top is some(digit) { glyph(digit) } else { "any tray tile" }
-  is_settled = column.top is not none and column.carry.is_known()
-  proviso = if column.is_first and not is_settled { " unless it spills" } else { "" }
-  "under {words.seat(at)}, {multiplier} × {top}{plus} ends in {written}{proviso}"
+  "under {words.seat(at)}, {glyph(position.rows[row].times.multiplier)} × {top}{plus}"
 }
 
-// What's known of a product, as in "(4|5)···71". A gap could be more than three digits.
+fn column_gives(position: Board, row: Size, at: Size) -> Text {
+  written = words.one_of(objections.written_digits(position, row)[at].list())
+  could_spill = at == 0 and columns.carries(position.rows[row].times, position.seats)[0].high > 0
+  "{column_terms(position, row, at)} ends in {written}{if could_spill { " or spills" } else { "" }}"
+}
+
+fn is_vague(set: DigitSet) -> Bool { set.list().size > 3 }
+
+// What's known of a product, as in "(4|5)···71". A dot is a column that's still vague.
 fn pattern(position: Board, row: Size) -> Text {
   places = objections.written_digits(position, row).map(set => place_text(set))
   var text = ""
@@ -174,5 +201,5 @@ fn pattern(position: Board, row: Size) -> Text {
 fn place_text(set: DigitSet) -> Text {
   choices = set.list().map(digit => glyph(digit))
   if choices.size == 1 { return choices[0] }
-  if choices.size <= 3 { "({choices.join("|")})" } else { "·" }
+  if is_vague(set) { "·" } else { "({choices.join("|")})" }
 }

@@ -60,3 +60,11 @@ test "every step has a heading and a reason, wherever the player has got to" (
     expect not passage.heading.is_empty() and not passage.lines.is_empty()
   }
 }
+
+test "a reason is given in full where the product's pattern doesn't show it" {
+  expect transcript(laid(puzzle(16, "003357BCCDE", [4, 13]), "00")).first_items(2) == [
+    "A dead end",
+    "  N×D would be 0·…·, which fits from no seat. From seat 2: under seat 11, D × any tray tile"
+      + " can't end in the 0 on seat 1.",
+  ]
+}
