@@ -2,14 +2,24 @@
 import extra/tui { Key }
 import ./board { Board }
 import ./digits { Digit }
+import ./finder { Finder }
 import ./game { Game }
+import ./menu { Menu }
 import ./walkthrough { Walkthrough }
 
-pub type Mode = playing | learning(Walkthrough)
+pub type Mode = playing | learning(Walkthrough) | choosing(Menu, has_failed: Bool)
 
-pub type App { pub readonly game: Game, pub readonly mode: Mode = :playing }
+// `kind` is what was last asked for, which is where the menu opens.
+pub type App {
+  pub readonly game: Game,
+  pub readonly mode: Mode = :playing,
+  dealer: Finder,
+  kind: Menu,
+}
 
-pub fn App.new(take puzzle: Board) -> App { App { game: Game.new(puzzle) } }
+pub fn App.new(take puzzle: Board, take dealer: Finder, kind: Menu) -> App {
+  App { game: Game.new(puzzle), dealer, kind }
+}
 
 // Returns false if the key means nothing here.
 pub fn App.press(edit self, key: Key) -> Bool {
@@ -17,6 +27,7 @@ pub fn App.press(edit self, key: Key) -> Bool {
   match copy @mode {
     :playing => @press_in_play(key)
     :learning(place) => @press_in_lesson(key, place)
+    :choosing(kind, _) => @press_in_menu(key, kind)
   }
 }
 
@@ -35,6 +46,7 @@ fn App.press_in_play(edit self, key: Key) -> Bool {
     :char('<' | ',') => @game.turn(:anticlockwise)
     :char('u') => @game.undo()
     :char('r') => @game.clear()
+    :char('n') => @mode = :choosing(@kind, has_failed: false)
     :char('t') => @mode = :learning(Walkthrough.new(@game.board))
     else => return false
   }
@@ -56,5 +68,22 @@ fn App.press_in_lesson(edit self, key: Key, take place: Walkthrough) -> Bool {
   }
 
   @mode = if key is :enter | :escape { :playing } else { :learning(place) }
+  true
+}
+
+fn App.press_in_menu(edit self, key: Key, take kind: Menu) -> Bool {
+  match key {
+    :up | :down | :left | :right => {
+      kind.move(key)
+      @mode = :choosing(kind, has_failed: false)
+    }
+    :enter | :char(' ') => match @dealer.find(kind.base, kind.length) {
+      some(puzzle) => (@game, @kind, @mode) = (Game.new(puzzle), kind, :playing)
+      none => @mode = :choosing(kind, has_failed: true)
+    }
+    :escape => @mode = :playing
+    else => return false
+  }
+
   true
 }

@@ -8,7 +8,10 @@ import ./lesson
 import ./reasoning
 
 // The smaller bases have too few multipliers of one digit to make many puzzles.
-pub type PlayableBase = Int where 6 <= it <= 16
+pub const lowest_base = 6
+pub const highest_base = 16
+
+pub type PlayableBase = Int where lowest_base <= it <= highest_base
 
 // A chained ring has a pointer bolted to its last seat, so that each column gives the next digit.
 // Without one, a ring of that length takes hundreds of guesses.

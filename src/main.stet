@@ -8,6 +8,7 @@ import terminal
 import extra/term_ui as ui
 import ./app { App }
 import ./finder { Finder, Length, PlayableBase }
+import ./menu { Menu }
 import ./view
 
 // A tile puzzle in which a ring of digits is a multiple of itself, read from another seat.
@@ -41,7 +42,7 @@ fn main() -> u8 {
   puzzle = dealer.find(options.base, options.length)
     else return io.report(2, "carousel: found no {options.length.name} ring in base {options.base}")
 
-  var app = App.new(puzzle)
+  var app = App.new(puzzle, dealer, Menu { base: options.base, length: options.length })
   ending = run_on_screen(edit app) catch e {
     return io.report(1, "carousel: can't use the terminal: {e}")
   }

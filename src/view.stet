@@ -6,6 +6,7 @@ import ./board { Board }
 import ./commentary
 import ./digits
 import ./game { Game }
+import ./menu { Menu }
 import ./ring_view
 import ./scene { Scene }
 import ./sums_view
@@ -24,6 +25,7 @@ const play_keys = [
   ("↑↓", "product"),
   ("Space", "pointer"),
   ("t", "teach"),
+  ("n", "new"),
   ("q", "quit"),
 ]
 
@@ -34,6 +36,8 @@ const lesson_keys = [
   ("Enter", "keep this board"),
   ("Esc", "back to mine"),
 ]
+
+const menu_keys = [("←→", "length"), ("↑↓", "base"), ("Enter", "find a ring"), ("Esc", "back")]
 
 // This runs again after every key or timer, so it changes the state only inside a handler.
 pub fn show(edit state: App) {
@@ -53,6 +57,7 @@ pub fn show(edit state: App) {
     match state.mode {
       :playing => show_game(state.game)
       :learning(place) => show_lesson(place)
+      :choosing(kind, has_failed) => show_menu(kind, has_failed)
     }
   })
 }
@@ -74,6 +79,22 @@ fn show_lesson(place: Walkthrough) {
   show_scene(place.scene())
   show_passage(passage, corner: "step {place.at + 1} of {place.size()}")
   show_keys(lesson_keys)
+}
+
+fn show_menu(kind: Menu, has_failed: Bool) {
+  ui.canvas(height: :fixed(scene_rows), (edit frame) => kind.draw(edit frame))
+
+  name = "{kind.length.name} ring in base {kind.base}"
+  show_passage(
+    if not kind.has_rings() {
+      Passage { heading: "There's no {name}", lines: [], tone: :doubtful }
+    } else if has_failed {
+      Passage { heading: "Found no fair {name} this time. Try again", lines: [], tone: :doubtful }
+    } else {
+      Passage { heading: "A new {name}", lines: [menu.description(kind.length)] }
+    }
+  )
+  show_keys(menu_keys)
 }
 
 fn show_scene(shown: Scene) {

@@ -1,4 +1,5 @@
 // A Session runs the view with no terminal.
+import ./finder { Finder }
 import ./helpers { puzzle }
 
 const up = "\x1b[A"
@@ -8,9 +9,13 @@ const left = "\x1b[D"
 
 fn sevenths() -> Board { puzzle(10, "142857", [2, 3]) }
 
+fn app_with(position: Board) -> App {
+  App.new(position, Finder.new(1), Menu { base: 10, length: :short })
+}
+
 // Returns the text on the screen after these keys are typed.
 fn screen_after(keys: Str, position: Board = sevenths(), size: (Int, Int) = (80, 24)) -> Text {
-  var state = App.new(position), session = ui.Session.new(size)
+  var state = app_with(position), session = ui.Session.new(size)
   session.send_keys(keys)
   session.render((edit provider) => with ui.View = edit provider { show(edit state) }).text()
 }
@@ -74,4 +79,16 @@ test "a step that rests on a guess says so" {
 
 test "Tab skips the proof of a dead end" {
   expect screen_after("{right}{right}4t\t").contains("Lift the 4 on seat 3.")
+}
+
+test "the menu finds a ring in another base, and remembers the choice" {
+  expect screen_after("n").contains("[6 seats]")
+  expect screen_after("n{down}{down}{right}\r").contains("seats, in base 12")
+  expect screen_after("n{down}{down}{right}\rn").contains("A new medium ring in base 12")
+}
+
+test "leaving the menu, or choosing a kind that doesn't exist, keeps the puzzle" {
+  expect screen_after("14n{down}{escape}") == screen_after("14")
+  expect screen_after("14n{up.repeat(9)}\r").contains("There's no short ring in base 6")
+  expect screen_after("14n{up.repeat(9)}\r{escape}") == screen_after("14")
 }
