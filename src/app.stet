@@ -7,7 +7,7 @@ import ./game { Game }
 import ./menu { Menu }
 import ./walkthrough { Walkthrough }
 
-pub type Mode = playing | learning(Walkthrough) | choosing(Menu, has_failed: Bool)
+pub type Mode = playing | learning(Walkthrough) | choosing(Menu, has_failed: Bool) | reading_help
 
 // `kind` is what was last asked for, which is where the menu opens.
 pub type App {
@@ -28,6 +28,10 @@ pub fn App.press(edit self, key: Key) -> Bool {
     :playing => @press_in_play(key)
     :learning(place) => @press_in_lesson(key, place)
     :choosing(kind, _) => @press_in_menu(key, kind)
+    :reading_help => {
+      @mode = :playing
+      true
+    }
   }
 }
 
@@ -46,6 +50,7 @@ fn App.press_in_play(edit self, key: Key) -> Bool {
     :char('<' | ',') => @game.turn(:anticlockwise)
     :char('u') => @game.undo()
     :char('r') => @game.clear()
+    :char('?' | 'h') => @mode = :reading_help
     :char('n') => @mode = :choosing(@kind, has_failed: false)
     :char('t') => @mode = :learning(Walkthrough.new(@game.board))
     else => return false

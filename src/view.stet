@@ -6,6 +6,7 @@ import ./board { Board }
 import ./commentary
 import ./digits
 import ./game { Game }
+import ./help
 import ./menu { Menu }
 import ./ring_view
 import ./scene { Scene }
@@ -18,16 +19,6 @@ const min_columns = 80
 const min_rows = 24
 const tray_row = 14
 const scene_rows = 16
-
-const play_keys = [
-  ("←→", "seat"),
-  ("0-F", "tile"),
-  ("↑↓", "product"),
-  ("Space", "pointer"),
-  ("t", "teach"),
-  ("n", "new"),
-  ("q", "quit"),
-]
 
 const lesson_keys = [
   ("←→", "step"),
@@ -58,6 +49,10 @@ pub fn show(edit state: App) {
       :playing => show_game(state.game)
       :learning(place) => show_lesson(place)
       :choosing(kind, has_failed) => show_menu(kind, has_failed)
+      :reading_help => {
+        ui.canvas((edit frame) => help.draw(edit frame))
+        show_keys([("Esc", "back"), ("q", "quit")])
+      }
     }
   })
 }
@@ -65,7 +60,17 @@ pub fn show(edit state: App) {
 fn show_game(played: Game) {
   show_scene(Scene { board: played.board, seat: played.cursor, row: played.row })
   show_passage(commentary.on_game(played))
-  show_keys(play_keys)
+  tiles = "0-{digits.glyph(played.board.base - 1)}"
+  show_keys([
+    ("←→", "seat"),
+    (tiles, "tile"),
+    ("↑↓", "product"),
+    ("Space", "pointer"),
+    ("t", "teach"),
+    ("n", "new"),
+    ("?", "help"),
+    ("q", "quit"),
+  ])
 }
 
 fn show_lesson(place: Walkthrough) {

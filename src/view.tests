@@ -92,3 +92,13 @@ test "leaving the menu, or choosing a kind that doesn't exist, keeps the puzzle"
   expect screen_after("14n{up.repeat(9)}\r").contains("There's no short ring in base 6")
   expect screen_after("14n{up.repeat(9)}\r{escape}") == screen_after("14")
 }
+
+test "the help opens and closes without touching the ring" {
+  expect screen_after("1?").contains("How to play")
+  expect screen_after("1?4") == screen_after("1")
+}
+
+test "the key line fits, and names this base's digits" {
+  expect screen_after("").contains("0-9 tile") and screen_after("").contains("q quit")
+  expect screen_after("", puzzle(12, "2497", [2])).contains("0-B tile")
+}
