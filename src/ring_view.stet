@@ -20,8 +20,9 @@ const pointer_orbit = Orbit { columns: 8.0, rows: 3.8 }
 
 const arrows = ["↑", "↗", "→", "↘", "↓", "↙", "←", "↖"]
 
-pub fn draw(edit frame: Frame, shown: Scene) {
-  draw_track(edit frame)
+// With a `beat`, colored lights run around the track.
+pub fn draw(edit frame: Frame, shown: Scene, beat: Size?) {
+  draw_track(edit frame, beat)
 
   size = shown.board.size()
   if size <= max_slots {
@@ -40,7 +41,7 @@ pub fn draw(edit frame: Frame, shown: Scene) {
 }
 
 // Braille letters have two dots across and four down, which makes a smooth curve.
-fn draw_track(edit frame: Frame) {
+fn draw_track(edit frame: Frame, beat: Size?) {
   dot_bits = [[0x01, 0x02, 0x04, 0x40], [0x08, 0x10, 0x20, 0x80]]
   samples = 160
   var cells = Map<(Int, Int), Int>()
@@ -51,9 +52,17 @@ fn draw_track(edit frame: Frame) {
     cells.get_or_insert((across / 2, down / 4), 0) |= dot_bits[across % 2][down % 4]
   }
 
+  var along = 0
   for (column, row), dots in cells {
     letter = Char.of(u32(0x2800 + dots)) else panic("every pattern of dots is a letter")
-    frame.put(column, row, "{letter}", scene.faint)
+    style = if beat is some(now) {
+      scene.row_style((along - now).floor_mod(cells.size) / 3)
+    } else {
+      scene.faint
+    }
+
+    frame.put(column, row, "{letter}", style)
+    along += 1
   }
 }
 

@@ -19,6 +19,7 @@ const min_columns = 80
 const min_rows = 24
 const tray_row = 14
 const scene_rows = 16
+const light_beat = 120ms
 
 const lesson_keys = [
   ("←→", "step"),
@@ -103,14 +104,20 @@ fn show_menu(kind: Menu, has_failed: Bool) {
 }
 
 fn show_scene(shown: Scene) {
-  ui.canvas(height: :fixed(scene_rows), (edit frame) => draw_scene(edit frame, shown))
+  var beat: Size? = none
+  if shown.board.is_solved() {
+    _ = ui.every("lights", light_beat)  // The timer's only job is to make the view run again.
+    beat = ui.elapsed().ms() / light_beat.ms()
+  }
+
+  ui.canvas(height: :fixed(scene_rows), (edit frame) => draw_scene(edit frame, shown, beat))
 }
 
-fn draw_scene(edit frame: Frame, shown: Scene) {
+fn draw_scene(edit frame: Frame, shown: Scene, beat: Size?) {
   frame.put(1, 0, "The Carousel of Digits", Style { bold: true })
 
   var ring = Frame.new((ring_view.width, ring_view.height))
-  ring_view.draw(edit ring, shown)
+  ring_view.draw(edit ring, shown, beat)
   frame.put_frame(0, 1, ring)
 
   var sums = Frame.new((frame.columns - ring_view.width, sums_view.height))

@@ -102,3 +102,14 @@ test "the key line fits, and names this base's digits" {
   expect screen_after("").contains("0-9 tile") and screen_after("").contains("q quit")
   expect screen_after("", puzzle(12, "2497", [2])).contains("0-B tile")
 }
+
+test "the lights run only around a solved ring" {
+  keys = each("142857", "t{end}\r")
+  var state = app_with(sevenths()), session = ui.Session.new((80, 24))
+  session.send_keys(keys)
+  before = session.render((edit provider) => with ui.View = edit provider { show(edit state) })
+  session.advance(light_beat)
+  after = session.render((edit provider) => with ui.View = edit provider { show(edit state) })
+  expect before.text() == after.text()
+  expect (before.runs() != after.runs()) == state.game.board.is_solved()
+}
