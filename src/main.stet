@@ -13,7 +13,7 @@ import ./view
 
 // A tile puzzle in which a ring of digits is a multiple of itself, read from another seat.
 data Options {
-  base: PlayableBase = 10,  // the first puzzle's number base, from 6 to 16
+  base: PlayableBase = 10,  // the first puzzle's number base
   length: Length = :short,  // how long its ring is
   seed: Int?,               // deal the same puzzles each time
 }

@@ -1,0 +1,82 @@
+#!/usr/bin/env python3
+"""Plays the built program, $PROGRAM, on a pseudo-terminal, up to its longest ring.
+
+It gets a ring from the teacher and checks it with Python's integers. Then it clears the board and
+types that ring in by hand.
+"""
+import fcntl
+import os
+import pty
+import re
+import select
+import struct
+import subprocess
+import termios
+
+ROWS, COLUMNS = 24, 320  # Wide enough for the longest ring to fit on one line.
+HOME, END, RIGHT, DOWN = "\x1b[H", "\x1b[F", "\x1b[C", "\x1b[B"
+PIECE = re.compile(r"\x1b\[([0-9;?<>=]*)[ -/]*([@-~])|\x1b\].*?(?:\x07|\x1b\\)|([ -\U0010ffff])")
+
+
+def screen_of(output):
+    """Plays back the little that the program uses of a terminal: moving, erasing and text."""
+    cells, row, column = {}, 0, 0
+    for numbers, command, letter in PIECE.findall(output.decode(errors="replace")):
+        if letter:
+            cells[row, column] = letter
+            column += 1
+        elif command == "H":
+            row, column = (int(n or 1) - 1 for n in (numbers.split(";") + [""])[:2])
+        elif command == "K":
+            cells = {at: c for at, c in cells.items() if at[0] != row or at[1] < column}
+    return "\n".join("".join(cells.get((r, c), " ") for c in range(COLUMNS)) for r in range(ROWS))
+
+
+def play(base, length, seed, seats):
+    keyboard, terminal = pty.openpty()
+    fcntl.ioctl(terminal, termios.TIOCSWINSZ, struct.pack("4H", ROWS, COLUMNS, 0, 0))
+    options = ["--base", str(base), "--length", length, "--seed", str(seed)]
+    program = subprocess.Popen([os.environ["PROGRAM"], *options], stdin=terminal, stdout=terminal)
+    os.close(terminal)
+    output = bytearray()
+
+    def press(keys, until):
+        unsent = keys.encode()
+        while unsent or until not in screen_of(output):
+            readable, writable, _ = select.select([keyboard], [keyboard] if unsent else [], [], 60)
+            assert readable or writable, f"it didn't show {until}, but\n{screen_of(output)}"
+            while select.select([keyboard], [], [], 0)[0]:
+                output.extend(os.read(keyboard, 1 << 16))
+            if writable:
+                unsent = unsent[os.write(keyboard, unsent[:1024]):]
+        return screen_of(output)
+
+    try:
+        press("", until=f"An empty ring of {seats} seats")
+        solved = press(f"t{END}\r", until="own seat.")
+        ring = re.search(r"N = (\w+)", solved)[1]
+        multipliers = [int(digit, base) for digit in re.findall(r"N×(\w) ✓", solved)]
+        starts = [int(seat) - 1 for seat in re.findall(r"from (\d+)", solved)]
+        assert len(ring) == seats and len(multipliers) == len(starts) >= 2, solved
+        for multiplier, start in zip(multipliers, starts):
+            assert multiplier * int(ring, base) == int(ring[start:] + ring[:start], base), solved
+
+        # A bolted pointer refuses to move, and is where it should be already.
+        press("r", until="An empty ring")
+        pointers = "".join(f"{HOME}{RIGHT * start} {DOWN}" for start in starts)
+        press(ring + pointers, until="Solved!")
+
+        os.write(keyboard, b"q")
+        try:
+            while os.read(keyboard, 1 << 16):
+                pass
+        except OSError:
+            pass  # On Linux, this is how a read says that the program has closed the terminal.
+        assert program.wait() == 0
+    finally:
+        program.kill()
+
+
+play(base=10, length="short", seed=3, seats=6)
+play(base=10, length="epic", seed=1, seats=44)
+play(base=15, length="epic", seed=1, seats=148)
