@@ -113,3 +113,20 @@ test "the lights run only around a solved ring" {
   expect before.text() == after.text()
   expect (before.runs() != after.runs()) == state.game.board.is_solved()
 }
+
+test "no run of keys breaks the screen, and the teacher can always finish" (choices: List<u8>) {
+  keys = [
+    "0", "1", "2", "3", "4", "5", "f", " ", "\r", "\t", "x", "u", "r", ">", "t", "t", "n", "?",
+  ].map(key => Text(key)) + [up, down, left, right, end, escape].map(key => Text(key))
+  var state = app_with(puzzle(6, "0313452421", [2, 3, 5])), session = ui.Session.new((80, 24))
+  for choice in choices.first_items(40) {
+    session.send_keys(keys[choice % keys.size])
+    frame = session.render((edit provider) => with ui.View = edit provider { show(edit state) })
+
+    // Every screen ends with its keys.
+    expect frame.text().contains("Esc back") or frame.text().contains("q quit")
+  }
+
+  for key in [Key.escape, Key.char('t'), Key.end, Key.enter] { _ = state.press(key) }
+  expect state.game.board.is_solved()
+}
