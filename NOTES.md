@@ -17,3 +17,16 @@
 4. Every puzzle that I'm given can be solved.
 5. The teacher never rules out something that would work, and its chain ends in a valid ring.
 6. Leading zeros are shown like any other digit.
+
+## Other rules that a player would notice
+- The tray has exactly one tile for each seat, and is never all zeros.
+- N is always read from seat 1. Turning the ring moves the tiles and leaves the pointers.
+- A ring that's too hard to reason out unaided has one pointer bolted in place. Long and epic rings
+  always do. No tile is ever given.
+- A puzzle is dealt only if its lesson wastes at most 12 steps on guesses that fail.
+- Within a run, a set of tiles isn't dealt again while a fair puzzle of that kind has a new one.
+- From a dead end, the teacher says so, shows why, and takes back the fewest tiles and pointers
+  that it can.
+- Arithmetic is written in the puzzle's base. Seat numbers, counts and fractions are decimal.
+- After a tile is placed, the cursor carries on the way it was last moved.
+- Nothing is saved. Quitting, or finding a new ring, drops the puzzle without asking.
