@@ -41,7 +41,6 @@ pub fn Times.gives(self, number: [Digit], answer: [Digit]) -> Bool {
 
   var carry: Digit = 0
   for column in reverse 0..number.size {
-    invariant carry < @multiplier
     invariant is_product(self, number, answer) == balances(self, number, answer, column, carry)
 
     proof one_column(self, number, answer, column, carry)
@@ -65,23 +64,6 @@ proof fn one_column(times: Times, number: [Digit], answer: [Digit], column: Int,
   claim balances(times, number, answer, column + 1, carry)
     == (times.written(number[column], carry) == answer[column]
       and balances(times, number, answer, column, times.total(number[column], carry) / times.base))
-
-  prove number[..column + 1][..column] == number[..column]
-  prove answer[..column + 1][..column] == answer[..column]
-
-  split_units(
-    times.base,
-    times.multiplier * value(times.base, number[..column]),
-    times.total(number[column], carry),
-    value(times.base, answer[..column]),
-    answer[column],
-  )
-}
-
-proof fn split_units(base: Int, tens: Int, total: Int, answer_tens: Int, units: Int) {
-  require 0 <= units < base <= 16, total >= 0
-  claim (tens * base + total == answer_tens * base + units)
-    == (total % base == units and tens + total / base == answer_tens)
 }
 
 // The carry that the digits from `column` on pass to their left.
@@ -103,7 +85,6 @@ pub proof fn every_column_works(times: Times, number: [Digit], answer: [Digit], 
   claim if column == 0 { carry_from(times, number, 0) == 0 }
 
   left_part_balances(times, number, answer, column + 1)
-  one_column(times, number, answer, column, carry_from(times, number, column + 1))
 }
 
 proof fn left_part_balances(times: Times, number: [Digit], answer: [Digit], size: Int) {

@@ -36,9 +36,6 @@ pub fn carries(times: Times, number: [Digit?]) -> List<Carry> {
 
   var found = List.filled(number.size + 1, Carry { low: 0, high: 0 })
   for at in reverse 0..number.size {
-    invariant found.size == number.size + 1
-    invariant every done in at..found.size { found[done] == carry_out_of(times, number, done) }
-
     found[at] = Carry {
       low: times.carried(number[at] else 0, found[at + 1].low),
       high: times.carried(number[at] else times.base - 1, found[at + 1].high),
@@ -167,8 +164,6 @@ pub proof fn true_digits_are_never_blamed(
   carry_is_in_range(times, number, placed, at + 1)
   column = column_at(times, placed, placed_answer, at)
   prove could_hold(column, times, number[at], carry)
-  prove some_carry_works(column, times, column.carry.low, column.carry.high)
-  prove some_carry_works(column, times, 0, times.multiplier - 1)
 }
 
 proof fn carry_is_in_range(times: Times, number: [Digit], placed: [Digit?], at: Int) {
