@@ -86,7 +86,19 @@ fn Column.can_work(self, times: Times, given: Carry) -> Bool {
 
 pub fn Column.mark(self, times: Times) -> Mark {
   claim (result == :wrong) == not some_carry_works(self, times, 0, times.multiplier - 1)
-  claim if result == :clash { not some_carry_works(self, times, @carry.low, @carry.high) }
+  claim (result == :clash)
+    == (some_carry_works(self, times, 0, times.multiplier - 1)
+      and not some_carry_works(self, times, @carry.low, @carry.high))
+
+  // `columns` never gives a carry as large as the multiplier.
+  claim if @carry.high < times.multiplier {
+    (result == :works)
+      == (@top is some(top)
+        and @answer is not none
+        and top < times.base
+        and @carry.low == @carry.high
+        and could_hold(self, times, top, @carry.low))
+  }
 
   if not @can_work(times, Carry { low: 0, high: times.multiplier - 1 }) { return :wrong }
   if not @can_work(times, @carry) { return :clash }
@@ -95,6 +107,14 @@ pub fn Column.mark(self, times: Times) -> Mark {
 
 // The one carry that would make a column with both its digits work.
 pub fn Column.needed_carry(self, times: Times) -> Digit? {
+  claim every carry in 0..times.base {
+    (result == carry)
+      == (@top is some(top)
+        and @answer is some(answer)
+        and carry < times.multiplier
+        and (times.multiplier * top + carry) % times.base == answer % times.base)
+  }
+
   carry = (try @answer - times.multiplier * try @top).floor_mod(times.base)
   if carry < times.multiplier { carry } else { none }
 }
@@ -164,6 +184,59 @@ pub proof fn true_digits_are_never_blamed(
   carry_is_in_range(times, number, placed, at + 1)
   column = column_at(times, placed, placed_answer, at)
   prove could_hold(column, times, number[at], carry)
+}
+
+// A tick can be trusted: however the gaps are filled, that column writes the answer's digit.
+pub proof fn a_tick_stays_true(
+  times: Times,
+  number: [Digit],
+  placed: [Digit?],
+  placed_answer: [Digit?],
+  at: Int,
+) {
+  require 0 <= at < number.size, placed.size == placed_answer.size
+  require arithmetic.is_in_base(times.base, number), completes(number, placed)
+  claim if columns(times, placed, placed_answer)[at].mark(times) == :works {
+    total = times.multiplier * number[at] + arithmetic.carry_from(times, number, at + 1)
+    placed_answer[at] == total % times.base and (at > 0 or total < times.base)
+  }
+
+  carry_is_in_range(times, number, placed, at + 1)
+}
+
+// No mistake goes unmarked. Once a column has both its digits, and N has all those to its right, it
+// gets a tick if it works with the true carry, and otherwise a bad mark.
+pub proof fn a_settled_column_is_judged(
+  times: Times,
+  number: [Digit],
+  placed: [Digit?],
+  placed_answer: [Digit?],
+  at: Int,
+) {
+  require 0 <= at < number.size, placed.size == placed_answer.size
+  require arithmetic.is_in_base(times.base, number), completes(number, placed)
+  require placed_answer[at] is not none,
+    every right in at..placed.size { placed[right] is not none }
+  claim if columns(times, placed, placed_answer) returns shown {
+    total = times.multiplier * number[at] + arithmetic.carry_from(times, number, at + 1)
+    if placed_answer[at] == total % times.base and (at > 0 or total < times.base) {
+      shown[at].mark(times) == :works
+    } else {
+      shown[at].mark(times) is :clash | :wrong
+    }
+  }
+
+  carry_is_settled(times, number, placed, at + 1)
+}
+
+proof fn carry_is_settled(times: Times, number: [Digit], placed: [Digit?], at: Int) {
+  require 0 <= at, arithmetic.is_in_base(times.base, number), completes(number, placed)
+  require every right in at..placed.size { placed[right] is not none }
+  claim carry_out_of(times, placed, at).low == arithmetic.carry_from(times, number, at)
+  claim carry_out_of(times, placed, at).high == arithmetic.carry_from(times, number, at)
+  decreases number.size - at
+
+  if at < number.size { carry_is_settled(times, number, placed, at + 1) }
 }
 
 proof fn carry_is_in_range(times: Times, number: [Digit], placed: [Digit?], at: Int) {
