@@ -23,12 +23,27 @@ pub type Board {
   claim every digit in 0..16 {
     @seats.count(seat => seat == digit) <= @tiles.count(it => it == digit)
   }
+  claim every method { is_same_puzzle(old self, self) }
+
+// Both have the same tiles and products, and any bolted pointer is on the same seat.
+pub spec fn is_same_puzzle(one: Board, other: Board) -> Bool {
+  one.base == other.base
+    and one.tiles == other.tiles
+    and one.rows.size == other.rows.size
+    and every at, row in one.rows {
+      row.times == other.rows[at].times
+        and row.is_bolted == other.rows[at].is_bolted
+        and (if row.is_bolted { row.start == other.rows[at].start })
+    }
+}
 
 // Returns an empty ring with a seat for each tile. A ring of zeros would be no puzzle, as every
 // pointer would work anywhere.
 pub fn Board.new(base: Base, tiles: [Digit], rows: [Row]) -> Board {
   require tiles.any(tile => tile > 0), rows.size > 0, tiles.all(tile => tile < base)
   require rows.all(row => row.times.base == base and (row.start else 0) < tiles.size)
+  claim result.base == base and is_permutation(result.tiles, tiles) and result.rows == rows
+  claim every seat in result.seats { seat is none }
 
   Board { base, tiles: tiles.sorted(), seats: List.filled(tiles.size, none), rows }
 }
@@ -49,7 +64,7 @@ pub fn Board.place(edit self, seat: Size, digit: Digit) -> Bool {
   claim result == ((old self).left(digit) > 0 or (old @seats)[seat] == digit)
   claim if result { @seats[seat] == digit } else { @seats == old @seats }
   claim every other in 0..@size() { other == seat or @seats[other] == (old @seats)[other] }
-  claim @tiles == old @tiles
+  claim @rows == old @rows
 
   if @left(digit) == 0 { return @seats[seat] == digit }
   @seats[seat] = digit
@@ -58,7 +73,7 @@ pub fn Board.place(edit self, seat: Size, digit: Digit) -> Bool {
 
 pub fn Board.lift(edit self, seat: Size) {
   require seat < @size()
-  claim @tiles == old @tiles
+  claim @seats == (old @seats).with_item_at(seat, none) and @rows == old @rows
 
   @seats[seat] = none
 }
@@ -66,7 +81,10 @@ pub fn Board.lift(edit self, seat: Size) {
 // Moves a row's pointer, or takes it off the ring. Returns false if it's bolted down.
 pub fn Board.point(edit self, row: Size, start: Size?) -> Bool {
   require row < @rows.size, (start else 0) < @size()
-  claim @tiles == old @tiles
+  claim result == not (old @rows)[row].is_bolted
+  claim if result { @rows[row].start == start } else { @rows == old @rows }
+  claim every other in 0..@rows.size { other == row or @rows[other] == (old @rows)[other] }
+  claim @seats == old @seats
 
   if @rows[row].is_bolted { return false }
   @rows[row].start = start
@@ -75,7 +93,8 @@ pub fn Board.point(edit self, row: Size, start: Size?) -> Bool {
 
 // Turns the tiles clockwise by some seats. The pointers stay where they are, like N's.
 pub fn Board.turn(edit self, steps: Int) {
-  claim @tiles == old @tiles
+  claim every seat, place in old @seats { @seats[(seat + steps).floor_mod(@size())] == place }
+  claim @rows == old @rows
   claim every digit in 0..16 { @left(digit) == (old self).left(digit) }
 
   first = (-steps).floor_mod(@size())
@@ -84,7 +103,9 @@ pub fn Board.turn(edit self, steps: Int) {
 
 // Takes off everything that the player put on.
 pub fn Board.cleared(self) -> Board {
-  claim result.tiles == @tiles
+  claim is_same_puzzle(self, result)
+  claim every seat in result.seats { seat is none }
+  claim every row in result.rows { row.is_bolted or row.start is none }
 
   rows = @rows.map(row => if row.is_bolted { row } else { Row { times: row.times } })
   Board { base: @base, tiles: @tiles, seats: List.filled(@size(), none), rows }
@@ -95,6 +116,11 @@ pub fn Board.seat_under(self, column: Size, start: Size) -> Size { (start + colu
 
 // The answer as it's read from a row's pointer, which is all gaps until that's placed.
 pub fn Board.answer(self, row: Size) -> List<Digit?> {
+  claim result.size == @size()
+  claim every column, place in result {
+    place == if @rows[row].start is some(start) { @seats[(start + column) % @size()] } else { none }
+  }
+
   start = @rows[row].start else return List.filled(@size(), none)
   @seats[start..] + @seats[..start]
 }
