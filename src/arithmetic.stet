@@ -99,3 +99,11 @@ proof fn left_part_balances(times: Times, number: [Digit], answer: [Digit], size
     one_column(times, number, answer, size, carry_from(times, number, size + 1))
   }
 }
+
+pub proof fn only_zeros_spell_zero(base: Base, number: [Digit]) {
+  claim value(base, number) >= 0
+  claim if any digit in number { digit > 0 } { value(base, number) > 0 }
+  decreases number.size
+
+  if number.size > 0 { only_zeros_spell_zero(base, number[..number.size - 1]) }
+}

@@ -17,6 +17,7 @@ pub type Board {
   pub readonly rows: List<Row>,
 }
   claim @seats.size == @tiles.size > 0 and @rows.size > 0
+  claim @tiles.count(it => it == 0) < @tiles.size
   claim arithmetic.is_in_base(@base, @tiles) and columns.is_partly_in_base(@base, @seats)
   claim every row in @rows { row.times.base == @base and (row.start else 0) < @seats.size }
   // The ring never has a tile that the set doesn't.
@@ -134,7 +135,7 @@ pub fn Board.columns(self, row: Size) -> List<Column> {
 // The ring's digits, if it's full.
 pub fn Board.ring(self) -> List<Digit>? {
   claim (result is none) == @seats.has(none)
-  claim if result is some(ring) { columns.completes(ring, @seats) }
+  claim if result is some(ring) { columns.completes(ring, @seats) and ring == ring_of(self) }
 
   if @seats.has(none) { return none }
   @seats.map(seat => seat else panic("no seat is empty"))
@@ -153,6 +154,7 @@ pub fn Board.is_right(self, row: Size) -> Bool {
 // This is judged by arithmetic alone. A board doesn't know which ring its tiles came from.
 pub fn Board.is_solved(self) -> Bool {
   claim result == (@ring() is some(ring) and every row in @rows { is_true_of(ring, row) })
+  claim result == is_valid(self)
 
   for row in 0..@rows.size {
     if not @is_right(row) { return false }
@@ -162,11 +164,30 @@ pub fn Board.is_solved(self) -> Bool {
 }
 
 // The ring times the row's multiplier is the ring read from the row's pointer.
-spec fn is_true_of(ring: [Digit], row: Row) -> Bool {
+pub spec fn is_true_of(ring: [Digit], row: Row) -> Bool {
   row.start is some(start)
     and start < ring.size
     and arithmetic.is_product(row.times, ring, ring[start..] + ring[..start])
 }
+
+// `goal` is a solved board of the same puzzle, with every tile and pointer that `position` has.
+pub spec fn leads_to(position: Board, goal: Board) -> Bool {
+  is_valid(goal) and is_part_of(position, goal)
+}
+
+pub spec fn is_part_of(position: Board, whole: Board) -> Bool {
+  is_same_puzzle(position, whole)
+    and (every seat, place in position.seats { place is none or place == whole.seats[seat] })
+    and every at, row in position.rows { row.start is none or row.start == whole.rows[at].start }
+}
+
+// The ring is full, and every product is true of it.
+pub spec fn is_valid(position: Board) -> Bool {
+  (every seat in position.seats { seat is not none })
+    and every row in position.rows { is_true_of(ring_of(position), row) }
+}
+
+pub spec fn ring_of(position: Board) -> [Digit] { position.seats.map(seat => seat else 0) }
 
 // While the tiles and a row's pointer are part of a valid ring, none of that row's columns is
 // marked wrong or blamed for its carry.
@@ -193,4 +214,25 @@ pub proof fn a_valid_start_is_never_blamed(
     board.answer(row),
     at,
   )
+}
+
+// Each column of a goal writes the tile that it's read from, with a carry that the position allows.
+pub proof fn a_column_of_the_goal(position: Board, goal: Board, row: Int, at: Int) {
+  require leads_to(position, goal), 0 <= row < goal.rows.size, 0 <= at < goal.seats.size
+  claim {
+    times = position.rows[row].times
+    given = columns.carry_out_of(times, position.seats, at + 1)
+    carry = arithmetic.carry_from(times, ring_of(goal), at + 1)
+    total = times.multiplier * ring_of(goal)[at] + carry
+    given.low <= carry <= given.high
+      and goal.rows[row].start is some(start)
+      and goal.seats[(start + at) % goal.seats.size] == total % times.base
+      and (if at == 0 { total < times.base })
+  }
+
+  ring = ring_of(goal)
+  start = goal.rows[row].start else 0
+  times = position.rows[row].times
+  columns.carry_is_in_range(times, ring, position.seats, at + 1)
+  arithmetic.every_column_works(times, ring, ring[start..] + ring[..start], at)
 }

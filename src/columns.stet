@@ -134,7 +134,7 @@ spec fn some_carry_works(column: Column, times: Times, low: Int, high: Int) -> B
   }
 }
 
-spec fn carry_out_of(times: Times, number: [Digit?], at: Int) -> Carry {
+pub spec fn carry_out_of(times: Times, number: [Digit?], at: Int) -> Carry {
   claim result.low < times.multiplier and result.high < times.multiplier
   decreases number.size - at
 
@@ -239,7 +239,7 @@ proof fn carry_is_settled(times: Times, number: [Digit], placed: [Digit?], at: I
   if at < number.size { carry_is_settled(times, number, placed, at + 1) }
 }
 
-proof fn carry_is_in_range(times: Times, number: [Digit], placed: [Digit?], at: Int) {
+pub proof fn carry_is_in_range(times: Times, number: [Digit], placed: [Digit?], at: Int) {
   require 0 <= at, arithmetic.is_in_base(times.base, number), completes(number, placed)
   claim carry_out_of(times, placed, at).low
     <= arithmetic.carry_from(times, number, at)

@@ -15,20 +15,48 @@ pub fn spell(digits: [Digit]) -> Text { digits.map(digit => glyph(digit)).join("
 // A set of digits, as one bit for each.
 pub type DigitSet { bits: u16 = 0 }
 
-pub fn DigitSet.empty() -> DigitSet { DigitSet {} }
+pub fn DigitSet.empty() -> DigitSet {
+  claim every digit in 0..16 { not result.has(digit) }
+
+  DigitSet {}
+}
 
 pub fn DigitSet.of(members: [Digit]) -> DigitSet {
-  var set = DigitSet {}
-  for digit in members { set.add(digit) }
+  claim every digit in 0..16 { result.has(digit) == members.has(digit) }
+
+  var set = DigitSet.empty()
+  for at, member in members {
+    invariant every digit in 0..16 { set.has(digit) == members[..at].has(digit) }
+
+    set.add(member)
+  }
+
   set
 }
 
-pub fn DigitSet.add(edit self, digit: Digit) { @bits |= u16(1 << digit) }
+pub fn DigitSet.add(edit self, digit: Digit) {
+  claim every other in 0..16 { @has(other) == (other == digit or (old self).has(other)) }
+
+  @bits |= u16(1 << digit)
+}
+
 pub fn DigitSet.has(self, digit: Digit) -> Bool { (@bits & u16(1 << digit)) != 0 }
-pub fn DigitSet.is_empty(self) -> Bool { @bits == 0 }
-pub fn DigitSet.meets(self, other: DigitSet) -> Bool { (@bits & other.bits) != 0 }
+
+pub fn DigitSet.is_empty(self) -> Bool {
+  claim result == every digit in 0..16 { not @has(digit) }
+
+  @bits == 0
+}
+
+pub fn DigitSet.meets(self, other: DigitSet) -> Bool {
+  claim result == any digit in 0..16 { @has(digit) and other.has(digit) }
+
+  (@bits & other.bits) != 0
+}
 
 pub fn DigitSet.list(self) -> List<Digit> {
+  claim every digit in 0..16 { result.has(digit) == @has(digit) }
+
   List.filled_by(16, digit => Digit(digit)).filter(digit => @has(digit))
 }
 
