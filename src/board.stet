@@ -8,6 +8,7 @@ import ./digits { Base, Digit }
 // One multiplication. `start` is the seat that its pointer is on, and a bolted pointer is a clue
 // that can't be moved.
 pub data Row { times: Times, start: Size? = none, is_bolted: Bool = false }
+  where not is_bolted or start is not none
 
 // `tiles` has the whole set, and the tray is whatever part of it isn't on a seat.
 pub type Board {
@@ -235,4 +236,9 @@ pub proof fn a_column_of_the_goal(position: Board, goal: Board, row: Int, at: In
   times = position.rows[row].times
   columns.carry_is_in_range(times, ring, position.seats, at + 1)
   arithmetic.every_column_works(times, ring, ring[start..] + ring[..start], at)
+}
+
+pub proof fn a_valid_board_is_its_only_goal(position: Board, goal: Board) {
+  require is_valid(position), is_part_of(position, goal)
+  claim goal == position
 }

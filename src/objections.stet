@@ -102,6 +102,7 @@ fn column_digits(times: Times, tops: DigitSet, given: Carry, is_first: Bool) -> 
 
 // Returns the simplest objection to a position, if there's any.
 pub fn objection_to(position: Board) -> Objection? {
+  claim if result is none { settled_columns_fit(position) }
   claim if result is not none {
     every goal: Board { not board.leads_to(position, goal) }
   }
@@ -137,8 +138,11 @@ pub fn objection_to(position: Board) -> Objection? {
   }
 
   for row, product in written {
+    invariant every done in 0..row { row_fits(position, done) }
+
     start = position.rows[row].start else continue
     if last_misfit(product, seats, start) is some(column) { return :misfit(row, column) }
+    proof a_row_without_a_misfit(position, row, product, seats)
   }
 
   for row, product in written {
@@ -238,5 +242,27 @@ spec fn are_written_digits(sets: [DigitSet], position: Board, row: Int, tops: [D
 spec fn fits_from(product: [DigitSet], seats: [DigitSet], start: Int) -> Bool {
   every column, written in product {
     0 <= start and 0 < seats.size and written.meets(seats[(start + column) % seats.size])
+  }
+}
+
+// Wherever a column's digit, carry and pointer are all known, its seat can hold what it writes.
+pub spec fn settled_columns_fit(position: Board) -> Bool {
+  every row in 0..position.rows.size { row_fits(position, row) }
+}
+
+spec fn row_fits(position: Board, row: Int) -> Bool {
+  every at in 0..position.seats.size { column_fits(position, row, at) }
+}
+
+pub spec fn column_fits(position: Board, row: Int, at: Int) -> Bool {
+  if not (0 <= row < position.rows.size and 0 <= at < position.seats.size) { return false }
+  start = position.rows[row].start else return true
+  top = position.seats[at] else return true
+  times = position.rows[row].times
+  given = columns.carry_out_of(times, position.seats, at + 1)
+  total = times.multiplier * top + given.low
+  if given.low == given.high {
+    could_seat(position, (start + at) % position.seats.size, total % times.base)
+      and (at > 0 or total < times.base)
   }
 }

@@ -21,6 +21,9 @@ pub data ReadyColumn { row: Size, column: Size, seat: Size, digit: Digit }
 pub type Deduction = solved | broken(Objection) | ready(ReadyColumn) | choice(Choice)
 
 pub fn after(take position: Board, move: Move) -> Board {
+  claim board.is_same_puzzle(old position, result)
+  claim if is_free(old position, move) { adds(old position, move, result) }
+
   is_made = match move {
     :tile(seat, digit) => position.place(seat, digit)
     :pointer(row, start) => position.point(row, start)
@@ -35,6 +38,7 @@ pub fn after(take position: Board, move: Move) -> Board {
 
 pub fn deduce(position: Board) -> Deduction {
   claim (result is :solved) == position.is_solved()
+  claim is_sound(position, result)
 
   if position.is_solved() { return :solved }
   if objections.objection_to(position) is some(objection) { return :broken(objection) }
@@ -42,6 +46,8 @@ pub fn deduce(position: Board) -> Deduction {
 
   var narrowest: Choice? = none
   for question in questions(position) {
+    invariant if narrowest is some(best) { keeps_every_goal(position, best.open) }
+
     choice = consider(position, question)
     if choice.open.size <= 1 { return :choice(choice) }
     if narrowest is none or (narrowest is some(best) and choice.open.size < best.open.size) {
@@ -53,11 +59,21 @@ pub fn deduce(position: Board) -> Deduction {
 }
 
 fn ready_column(position: Board) -> ReadyColumn? {
+  proved require objections.settled_columns_fit(position)
+  claim if result is some(ready) { keeps_every_goal(position, [:tile(ready.seat, ready.digit)]) }
+
   for row in 0..position.rows.size {
     start = position.rows[row].start else continue
     for at, column in reverse position.columns(row) {
       if column.top is some(top) and column.answer is none and column.carry.is_known() {
         digit = position.rows[row].times.written(top, column.carry.low)
+        prove every goal: Board {
+          if board.leads_to(position, goal) { goal.seats[(start + at) % position.size()] == digit }
+        } by {
+          board.a_column_of_the_goal(position, goal, row, at)
+        }
+
+        prove objections.column_fits(position, row, at)
         return ReadyColumn { row, column: at, seat: position.seat_under(at, start), digit }
       }
     }
@@ -67,6 +83,8 @@ fn ready_column(position: Board) -> ReadyColumn? {
 }
 
 fn questions(position: Board) -> List<Question> {
+  claim every question in result { is_unsettled(position, question) }
+
   var asked = List<Question>()
   if position.seats.find(none) is some(first) { asked.push(:tile_on(first)) }
   if position.seats.find_last_where(seat => seat is none) is some(last) {
@@ -81,8 +99,19 @@ fn questions(position: Board) -> List<Question> {
 }
 
 fn consider(position: Board, question: Question) -> Choice {
+  proved require is_unsettled(position, question)
+  claim keeps_every_goal(position, result.open)
+
   var choice = Choice { question, open: [], rejected: [] }
-  for move in answers(position, question) {
+  moves = answers(position, question)
+  for at, move in moves {
+    invariant every kept in choice.open { is_free(position, kept) }
+    invariant every goal: Board {
+      if board.leads_to(position, goal) and has_any(goal, moves[..at]) {
+        has_any(goal, choice.open)
+      }
+    }
+
     match objections.objection_to(after(copy position, move)) {
       some(objection) => choice.rejected.push(Rejection { move, objection })
       none => choice.open.push(move)
@@ -93,10 +122,32 @@ fn consider(position: Board, question: Question) -> Choice {
 }
 
 fn answers(position: Board, question: Question) -> List<Move> {
+  proved require is_unsettled(position, question)
+  claim keeps_every_goal(position, result)
+
   match question {
-    :tile_on(seat) =>
-      objections.seat_digits(position)[seat].list().map(digit => Move.tile(seat, digit))
-    :pointer_of(row) => List.filled_by(position.size() - 1, at => Move.pointer(row, at + 1))
+    :tile_on(seat) => {
+      tiles = objections.seat_digits(position)[seat].list().map(digit => Move.tile(seat, digit))
+      prove every goal: Board {
+        if board.leads_to(position, goal) { has_any(goal, tiles) }
+      } by {
+        objections.a_goal_is_supplied(position, goal, seat)
+        prove tiles.has(:tile(seat, goal.seats[seat] else 0))
+      }
+
+      tiles
+    }
+    :pointer_of(row) => {
+      pointers = List.filled_by(position.size() - 1, at => Move.pointer(row, at + 1))
+      prove every goal: Board {
+        if board.leads_to(position, goal) { has_any(goal, pointers) }
+      } by {
+        objections.starts_are_apart(goal)
+        prove has(goal, pointers[(goal.rows[row].start else 0) - 1])
+      }
+
+      pointers
+    }
   }
 }
 
@@ -104,20 +155,109 @@ fn answers(position: Board, question: Question) -> List<Move> {
 // `max_deductions`.
 pub fn solutions(position: Board, max_deductions: Int = Int.max_value()) -> List<Board>? {
   claim if result is some(found) {
-    every solution in found { solution.is_solved() }
+    every solution in found { solution.is_solved() and board.leads_to(position, solution) }
+  }
+
+  claim if result is some(found) {
+    every goal: Board {
+      if board.leads_to(position, goal) { found.has(goal) }
+    }
   }
 
   var pending: List<Board> = [position], found = List<Board>(), deductions = 0
   while pending.pop() is some(current) {
+    invariant every solution in found { board.leads_to(position, solution) }
+    invariant every next in pending { board.is_part_of(position, next) }
+    invariant every goal: Board {
+      if board.leads_to(position, goal) { found.has(goal) or is_ahead(pending, goal) }
+    }
+
     if deductions == max_deductions { return none }
     deductions += 1
+    spec rest = pending
     match deduce(current) {
-      :solved => found.push(current)
+      :solved => {
+        prove every goal: Board {
+          if board.leads_to(current, goal) { goal == current }
+        } by {
+          board.a_valid_board_is_its_only_goal(current, goal)
+        }
+
+        found.push(current)
+      }
       :broken(_) => {}
       :ready(ready) => pending.push(after(current, :tile(ready.seat, ready.digit)))
-      :choice(choice) => for move in reverse choice.open { pending.push(after(current, move)) }
+      :choice(choice) => for at, move in reverse choice.open {
+        invariant every next in pending { board.is_part_of(position, next) }
+        invariant every goal: Board {
+          if is_ahead(rest, goal)
+              or (board.leads_to(current, goal) and has_any(goal, choice.open[at..])) {
+            is_ahead(pending, goal)
+          }
+        }
+
+        pending.push(after(current, move))
+      }
     }
   }
 
   found
+}
+
+// The board has this tile or pointer.
+pub spec fn has(position: Board, move: Move) -> Bool {
+  match move {
+    :tile(seat, digit) => seat < position.seats.size and position.seats[seat] == digit
+    :pointer(row, start) => row < position.rows.size and position.rows[row].start == start
+  }
+}
+
+pub spec fn has_any(position: Board, moves: [Move]) -> Bool {
+  any move in moves { has(position, move) }
+}
+
+// The move puts a tile from the tray on an empty seat, or places a pointer that's waiting.
+pub spec fn is_free(position: Board, move: Move) -> Bool {
+  match move {
+    :tile(seat, digit) => seat < position.seats.size
+      and position.seats[seat] is none
+      and objections.could_seat(position, seat, digit)
+    :pointer(row, start) =>
+      row < position.rows.size and position.rows[row].start is none and start < position.seats.size
+  }
+}
+
+// `next` is `position` with this move made, and nothing else.
+pub spec fn adds(position: Board, move: Move, next: Board) -> Bool {
+  board.is_part_of(position, next) and has(next, move) and every whole: Board {
+    if board.is_part_of(position, whole) and has(whole, move) { board.is_part_of(next, whole) }
+  }
+}
+
+// Each of the moves can be made, and every valid ring that the position can become has one.
+pub spec fn keeps_every_goal(position: Board, moves: [Move]) -> Bool {
+  (every move in moves { is_free(position, move) }) and every goal: Board {
+    if board.leads_to(position, goal) { has_any(goal, moves) }
+  }
+}
+
+// The deduction rules out no valid ring that the position can become.
+pub spec fn is_sound(position: Board, deduction: Deduction) -> Bool {
+  match deduction {
+    :solved => board.is_valid(position)
+    :broken(_) => every goal: Board { not board.leads_to(position, goal) }
+    :ready(ready) => keeps_every_goal(position, [:tile(ready.seat, ready.digit)])
+    :choice(choice) => keeps_every_goal(position, choice.open)
+  }
+}
+
+spec fn is_unsettled(position: Board, question: Question) -> Bool {
+  match question {
+    :tile_on(seat) => seat < position.seats.size and position.seats[seat] is none
+    :pointer_of(row) => row < position.rows.size and position.rows[row].start is none
+  }
+}
+
+spec fn is_ahead(positions: [Board], goal: Board) -> Bool {
+  any position in positions { board.leads_to(position, goal) }
 }

@@ -2,7 +2,7 @@
 part of objections
 
 // No pointer is on N's seat, and those of different products are on different seats.
-spec fn has_starts_apart(goal: Board) -> Bool {
+pub spec fn has_starts_apart(goal: Board) -> Bool {
   every row in goal.rows {
     row.start != 0
       and every other in goal.rows { other.start != row.start or other.times == row.times }
@@ -10,7 +10,7 @@ spec fn has_starts_apart(goal: Board) -> Bool {
 }
 
 // The tiles aren't all zeros, so N isn't 0, and so its multiples all differ.
-proof fn starts_are_apart(goal: Board) {
+pub proof fn starts_are_apart(goal: Board) {
   require board.is_valid(goal)
   claim has_starts_apart(goal)
 
@@ -93,5 +93,16 @@ proof fn a_goal_passes(
     prove top_writes(times, top, given.low, given.high + 1, column == 0, digit)
     prove seats[column].has(top)
     prove could_write(times, seats[column], given, column == 0, digit)
+  }
+}
+
+proof fn a_row_without_a_misfit(position: Board, row: Int, product: [DigitSet], seats: [DigitSet]) {
+  require are_seat_digits(seats, position), are_written_digits(product, position, row, seats)
+  require position.rows[row].start is some(start) and fits_from(product, seats, start)
+  claim row_fits(position, row)
+
+  start = position.rows[row].start else 0
+  prove every at in 0..position.seats.size { column_fits(position, row, at) } by {
+    prove product[at].meets(seats[(start + at) % seats.size])
   }
 }
