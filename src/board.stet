@@ -176,6 +176,15 @@ pub spec fn leads_to(position: Board, goal: Board) -> Bool {
   is_valid(goal) and is_part_of(position, goal)
 }
 
+pub spec fn is_dead_end(position: Board) -> Bool {
+  every goal: Board { not leads_to(position, goal) }
+}
+
+// The puzzle has a valid ring, whatever is on the board now.
+pub spec fn is_solvable(position: Board) -> Bool {
+  any goal: Board { is_valid(goal) and is_same_puzzle(position, goal) }
+}
+
 pub spec fn is_part_of(position: Board, whole: Board) -> Bool {
   is_same_puzzle(position, whole)
     and (every seat, place in position.seats { place is none or place == whole.seats[seat] })

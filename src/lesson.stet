@@ -18,6 +18,15 @@ pub type Point =
 pub data Step { point: Point, before: Board, after: Board, supposed: List<Move> = [] }
 
 pub fn teach(position: Board) -> List<Step> {
+  claim every step in result {
+    is_sound(step) and board.is_same_puzzle(position, step.after)
+  }
+
+  claim result.last() is some(last) and last.point is :solved and last.after.is_solved()
+
+  // Nothing that would work is taken back.
+  claim if not board.is_dead_end(position) { ends_in_a_goal(position, result) }
+
   var steps = List<Step>()
   if follow(position, [], none, edit steps) { return steps }
 
@@ -34,14 +43,27 @@ pub fn teach(position: Board) -> List<Step> {
 
 // Whether the lesson from this position reaches a valid ring in so many steps.
 pub fn is_solved_within(position: Board, max_steps: Int) -> Bool {
+  claim if result { board.is_solvable(position) }
+
   var steps = List<Step>()
   follow(position, [], max_steps, edit steps)
 }
 
 // Adds the steps that lead on from `start`, and returns whether they reach a valid ring.
 fn follow(start: Board, supposed: [Move], max_steps: Int?, edit steps: List<Step>) -> Bool {
+  claim if result { ends_in_a_goal(start, steps) }
+  claim if max_steps is none and not result { board.is_dead_end(start) }
+  claim if max_steps is none and are_sound(old steps, start) { are_sound(steps, start) }
+
   var current = start
   loop {
+    invariant board.is_part_of(start, current)
+    invariant every goal: Board {
+      if board.leads_to(start, goal) { board.leads_to(current, goal) }
+    }
+
+    invariant if max_steps is none and are_sound(old steps, start) { are_sound(steps, start) }
+
     if max_steps is some(limit) and steps.size >= limit { return false }
     point: Point = match reasoning.deduce(current) {
       :solved => :solved
@@ -66,7 +88,18 @@ fn try_each(
   max_steps: Int?,
   edit steps: List<Step>,
 ) -> Bool {
+  proved require reasoning.is_fair(fork, choice)
+  claim if result { ends_in_a_goal(fork, steps) }
+  claim if max_steps is none and not result { board.is_dead_end(fork) }
+  claim if max_steps is none and are_sound(old steps, fork) { are_sound(steps, fork) }
+
   for at, move in choice.open {
+    invariant if max_steps is none {
+      every tried in choice.open[..at] { reasoning.leads_nowhere(fork, tried) }
+    }
+
+    invariant if max_steps is none and are_sound(old steps, fork) { are_sound(steps, fork) }
+
     // Once the others have failed, the last answer is no longer a guess.
     is_last = at == choice.open.size - 1
     var guesses = copy supposed
@@ -98,18 +131,38 @@ pub fn Point.move(self) -> Move? {
 
 // Where a position differs from the valid ring that's nearest to it.
 fn fewest_mistakes(position: Board) -> List<Move> {
+  claim any goal: Board {
+    board.is_valid(goal)
+      and board.is_same_puzzle(position, goal)
+      and are_differences(result, position, goal)
+  }
+
   rings = reasoning.solutions(position.cleared()) else panic("the search has no limit")
   rings.map(ring => differences(position, ring)).min_by(mistakes => mistakes.size)
     else panic("every puzzle has a valid ring")
 }
 
 fn differences(position: Board, solution: Board) -> List<Move> {
+  proved require board.is_same_puzzle(position, solution)
+  claim are_differences(result, position, solution)
+
   var moves = List<Move>()
   for seat, place in position.seats {
+    invariant every move: Move {
+      moves.has(move)
+        == (move is :tile(done, _) and done < seat and is_mistake(move, position, solution))
+    }
+
     if place is some(digit) and place != solution.seats[seat] { moves.push(:tile(seat, digit)) }
   }
 
   for at, row in position.rows {
+    invariant every move: Move {
+      moves.has(move)
+        == (not (move is :pointer(later, _) and later >= at)
+          and is_mistake(move, position, solution))
+    }
+
     if row.start is some(start) and row != solution.rows[at] { moves.push(:pointer(at, start)) }
   }
 
@@ -117,12 +170,86 @@ fn differences(position: Board, solution: Board) -> List<Move> {
 }
 
 fn without(take position: Board, moves: [Move]) -> Board {
-  for move in moves {
+  claim board.is_part_of(result, old position)
+  claim every goal: Board {
+    if board.is_same_puzzle(old position, goal) and are_differences(moves, old position, goal) {
+      board.is_part_of(result, goal)
+    }
+  }
+
+  for at, move in moves {
+    invariant board.is_part_of(position, old position)
+    invariant every done in moves[..at] {
+      match done {
+        :tile(seat, _) => seat < position.size() and position.seats[seat] is none
+        :pointer(row, _) => row < position.rows.size
+          and (position.rows[row].is_bolted or position.rows[row].start is none)
+      }
+    }
+
     match move {
       :tile(seat, _) => position.lift(seat)
       :pointer(row, _) => _ = position.point(row, none)
     }
   }
 
+  prove every goal: Board {
+    if board.is_same_puzzle(old position, goal) and are_differences(moves, old position, goal) {
+      board.is_part_of(position, goal)
+    }
+  } by {
+    prove every seat, place in position.seats { place is none or place == goal.seats[seat] } by {
+      prove if place is some(digit) {
+        not moves.has(:tile(seat, digit)) and not is_mistake(:tile(seat, digit), old position, goal)
+      }
+    }
+
+    prove every at, row in position.rows {
+      row.start is none or row.start == goal.rows[at].start
+    } by {
+      prove if row.start is some(start) and not row.is_bolted {
+        not moves.has(:pointer(at, start))
+          and not is_mistake(:pointer(at, start), old position, goal)
+      }
+    }
+  }
+
   position
+}
+
+// What the step says is true of every valid ring that its position can become.
+pub spec fn is_sound(step: Step) -> Bool {
+  if step.point.move() is some(move) and not reasoning.has(step.after, move) { return false }
+  match step.point {
+    :ready(_) => loses_no_goal(step)
+    :forced(choice) => reasoning.is_fair(step.before, choice) and loses_no_goal(step)
+    :suppose(choice) => reasoning.is_fair(step.before, choice)
+    :retry(tried, _, is_last) =>
+      reasoning.leads_nowhere(step.before, tried) and (if is_last { loses_no_goal(step) })
+    :broken(_) | :stuck(_) | :warn(_) => board.is_dead_end(step.before)
+    :take_back(_) => board.is_dead_end(step.before) and not board.is_dead_end(step.after)
+    :solved => board.is_valid(step.after)
+  }
+}
+
+spec fn loses_no_goal(step: Step) -> Bool {
+  every goal: Board {
+    if board.leads_to(step.before, goal) { board.leads_to(step.after, goal) }
+  }
+}
+
+spec fn are_sound(steps: [Step], puzzle: Board) -> Bool {
+  every step in steps { is_sound(step) and board.is_same_puzzle(puzzle, step.after) }
+}
+
+pub spec fn ends_in_a_goal(position: Board, steps: [Step]) -> Bool {
+  steps.last() is some(last) and last.point is :solved and board.leads_to(position, last.after)
+}
+
+spec fn is_mistake(move: Move, position: Board, goal: Board) -> Bool {
+  reasoning.has(position, move) and not reasoning.has(goal, move)
+}
+
+spec fn are_differences(moves: [Move], position: Board, goal: Board) -> Bool {
+  every move: Move { moves.has(move) == is_mistake(move, position, goal) }
 }

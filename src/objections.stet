@@ -103,9 +103,7 @@ fn column_digits(times: Times, tops: DigitSet, given: Carry, is_first: Bool) -> 
 // Returns the simplest objection to a position, if there's any.
 pub fn objection_to(position: Board) -> Objection? {
   claim if result is none { settled_columns_fit(position) }
-  claim if result is not none {
-    every goal: Board { not board.leads_to(position, goal) }
-  }
+  claim if result is not none { board.is_dead_end(position) }
 
   seats = seat_digits(position)
   var written = List<List<DigitSet>>()
@@ -156,9 +154,7 @@ pub fn objection_to(position: Board) -> Objection? {
 
 // Different multiples of a number differ, so they can't be read from the same seat.
 fn shares_a_seat(position: Board, row: Size) -> Bool {
-  claim if result {
-    every goal: Board { not board.leads_to(position, goal) }
-  }
+  claim if result { board.is_dead_end(position) }
 
   mine = position.rows[row]
   prove every goal: Board {

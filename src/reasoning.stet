@@ -46,7 +46,7 @@ pub fn deduce(position: Board) -> Deduction {
 
   var narrowest: Choice? = none
   for question in questions(position) {
-    invariant if narrowest is some(best) { keeps_every_goal(position, best.open) }
+    invariant if narrowest is some(best) { is_fair(position, best) }
 
     choice = consider(position, question)
     if choice.open.size <= 1 { return :choice(choice) }
@@ -100,12 +100,13 @@ fn questions(position: Board) -> List<Question> {
 
 fn consider(position: Board, question: Question) -> Choice {
   proved require is_unsettled(position, question)
-  claim keeps_every_goal(position, result.open)
+  claim is_fair(position, result)
 
   var choice = Choice { question, open: [], rejected: [] }
   moves = answers(position, question)
   for at, move in moves {
     invariant every kept in choice.open { is_free(position, kept) }
+    invariant every rejection in choice.rejected { leads_nowhere(position, rejection.move) }
     invariant every goal: Board {
       if board.leads_to(position, goal) and has_any(goal, moves[..at]) {
         has_any(goal, choice.open)
@@ -241,13 +242,23 @@ pub spec fn keeps_every_goal(position: Board, moves: [Move]) -> Bool {
   }
 }
 
+// No valid ring that the position can become has this tile or pointer.
+pub spec fn leads_nowhere(position: Board, move: Move) -> Bool {
+  every goal: Board { not (board.leads_to(position, goal) and has(goal, move)) }
+}
+
+pub spec fn is_fair(position: Board, choice: Choice) -> Bool {
+  keeps_every_goal(position, choice.open)
+    and every rejection in choice.rejected { leads_nowhere(position, rejection.move) }
+}
+
 // The deduction rules out no valid ring that the position can become.
 pub spec fn is_sound(position: Board, deduction: Deduction) -> Bool {
   match deduction {
     :solved => board.is_valid(position)
-    :broken(_) => every goal: Board { not board.leads_to(position, goal) }
+    :broken(_) => board.is_dead_end(position)
     :ready(ready) => keeps_every_goal(position, [:tile(ready.seat, ready.digit)])
-    :choice(choice) => keeps_every_goal(position, choice.open)
+    :choice(choice) => is_fair(position, choice)
   }
 }
 
