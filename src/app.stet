@@ -16,8 +16,13 @@ pub type App {
   dealer: Finder,
   kind: Menu,
 }
+  // Whatever keys have been pressed, the puzzle on the screen can be solved.
+  claim board.is_solvable(@game.board)
+  claim if @mode is :learning(place) { place.is_about(@game.board) }
 
 pub fn App.new(take puzzle: Board, take dealer: Finder, kind: Menu) -> App {
+  proved require board.is_solvable(puzzle)
+
   App { game: Game.new(puzzle), dealer, kind }
 }
 
@@ -36,6 +41,10 @@ pub fn App.press(edit self, key: Key) -> Bool {
 }
 
 fn App.press_in_play(edit self, key: Key) -> Bool {
+  proved require @mode is :playing
+  claim board.is_same_puzzle(old @game.board, @game.board)
+  claim never panics except ["deep recursion"]
+
   match key {
     :char(letter) if letter.to_digit(16) is some(digit) => @game.place(Digit(digit))
     :right => @game.move_cursor(:clockwise)
@@ -61,6 +70,10 @@ fn App.press_in_play(edit self, key: Key) -> Bool {
 
 // A lesson leaves the player's own board alone, unless they keep what it shows.
 fn App.press_in_lesson(edit self, key: Key, take place: Walkthrough) -> Bool {
+  proved require place.is_about(@game.board)
+  claim board.is_same_puzzle(old @game.board, @game.board)
+  claim if key is not :enter { @game.board == old @game.board }
+
   match key {
     :right | :char(' ' | 't') => place.go_to(place.at + 1)
     :left | :backspace => place.go_to(place.at - 1)

@@ -87,6 +87,32 @@ pub proof fn every_column_works(times: Times, number: [Digit], answer: [Digit], 
   left_part_balances(times, number, answer, column + 1)
 }
 
+// And the converse: if each column writes the answer's digit, and the first carries nothing, the
+// product is true.
+pub proof fn working_columns_make_a_product(
+  times: Times,
+  number: [Digit],
+  answer: [Digit],
+  size: Int,
+) {
+  require 0 <= size <= number.size, number.size == answer.size
+  require is_in_base(times.base, number), is_in_base(times.base, answer)
+  require carry_from(times, number, 0) == 0
+  require every column in 0..size {
+    (times.multiplier * number[column] + carry_from(times, number, column + 1)) % times.base
+      == answer[column]
+  }
+
+  claim balances(times, number, answer, size, carry_from(times, number, size))
+  claim if size == number.size { is_product(times, number, answer) }
+  decreases size
+
+  if size > 0 {
+    working_columns_make_a_product(times, number, answer, size - 1)
+    one_column(times, number, answer, size - 1, carry_from(times, number, size))
+  }
+}
+
 proof fn left_part_balances(times: Times, number: [Digit], answer: [Digit], size: Int) {
   require 0 <= size <= number.size, number.size == answer.size
   require is_in_base(times.base, number), is_in_base(times.base, answer)

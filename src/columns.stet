@@ -229,7 +229,7 @@ pub proof fn a_settled_column_is_judged(
   carry_is_settled(times, number, placed, at + 1)
 }
 
-proof fn carry_is_settled(times: Times, number: [Digit], placed: [Digit?], at: Int) {
+pub proof fn carry_is_settled(times: Times, number: [Digit], placed: [Digit?], at: Int) {
   require 0 <= at, arithmetic.is_in_base(times.base, number), completes(number, placed)
   require every right in at..placed.size { placed[right] is not none }
   claim carry_out_of(times, placed, at).low == arithmetic.carry_from(times, number, at)

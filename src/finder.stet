@@ -35,6 +35,8 @@ pub fn Finder.new(seed: Int) -> Finder { Finder { rng: random.new(seed) } }
 
 // Returns an empty board, preferring tiles that haven't been dealt yet.
 pub fn Finder.find(edit self, base: PlayableBase, length: Length) -> Board? {
+  claim if result is some(puzzle) { board.is_solvable(puzzle) and puzzle.base == base }
+
   var candidates = rings(base, length)
   @rng.shuffle(edit candidates)
   candidates.sort_by_int(ring => @dealt.get((base, ring.digits.sorted())) else 0)

@@ -20,6 +20,10 @@ pub type Game {
   direction: Direction = :clockwise,
   past: List<Frozen<Board>> = [],
 }
+  claim @cursor < @board.size() and @row < @board.rows.size
+  claim every earlier in @past { board.is_same_puzzle(@board, earlier) }
+  // No action, not even undo, changes the set of tiles or the products, or moves a bolted pointer.
+  claim every method { board.is_same_puzzle(old @board, @board) }
 
 pub fn Game.new(take puzzle: Board) -> Game { Game { board: puzzle } }
 
@@ -71,6 +75,8 @@ pub fn Game.clear(edit self) { @adopt(@board.cleared()) }
 // Moves to another position of the same puzzle, as one step that can be undone.
 pub fn Game.adopt(edit self, take next: Board) {
   require next.tiles == @board.tiles, next.rows.size == @board.rows.size
+  proved require board.is_same_puzzle(@board, next)
+  claim @board == next
 
   if next != @board { @past.push(Frozen.of(replace(edit @board, next))) }
 }

@@ -18,6 +18,8 @@ pub type Point =
 pub data Step { point: Point, before: Board, after: Board, supposed: List<Move> = [] }
 
 pub fn teach(position: Board) -> List<Step> {
+  proved require board.is_solvable(position)
+  claim never panics except ["deep recursion"]
   claim every step in result {
     is_sound(step) and board.is_same_puzzle(position, step.after)
   }
@@ -51,13 +53,17 @@ pub fn is_solved_within(position: Board, max_steps: Int) -> Bool {
 
 // Adds the steps that lead on from `start`, and returns whether they reach a valid ring.
 fn follow(start: Board, supposed: [Move], max_steps: Int?, edit steps: List<Step>) -> Bool {
+  claim never panics except ["deep recursion"]
+  claim terminates
+  decreases (reasoning.gaps(start), 1)
   claim if result { ends_in_a_goal(start, steps) }
   claim if max_steps is none and not result { board.is_dead_end(start) }
   claim if max_steps is none and are_sound(old steps, start) { are_sound(steps, start) }
 
   var current = start
   loop {
-    invariant board.is_part_of(start, current)
+    decreases reasoning.gaps(current)
+    invariant board.is_part_of(start, current) and reasoning.gaps(current) <= reasoning.gaps(start)
     invariant every goal: Board {
       if board.leads_to(start, goal) { board.leads_to(current, goal) }
     }
@@ -89,6 +95,8 @@ fn try_each(
   edit steps: List<Step>,
 ) -> Bool {
   proved require reasoning.is_fair(fork, choice)
+  claim never panics except ["deep recursion"]
+  decreases (reasoning.gaps(fork), 0)
   claim if result { ends_in_a_goal(fork, steps) }
   claim if max_steps is none and not result { board.is_dead_end(fork) }
   claim if max_steps is none and are_sound(old steps, fork) { are_sound(steps, fork) }
@@ -131,6 +139,8 @@ pub fn Point.move(self) -> Move? {
 
 // Where a position differs from the valid ring that's nearest to it.
 fn fewest_mistakes(position: Board) -> List<Move> {
+  proved require board.is_solvable(position)
+  claim never panics
   claim any goal: Board {
     board.is_valid(goal)
       and board.is_same_puzzle(position, goal)

@@ -22,7 +22,9 @@ pub type Deduction = solved | broken(Objection) | ready(ReadyColumn) | choice(Ch
 
 pub fn after(take position: Board, move: Move) -> Board {
   claim board.is_same_puzzle(old position, result)
-  claim if is_free(old position, move) { adds(old position, move, result) }
+  claim if is_free(old position, move) {
+    adds(old position, move, result) and gaps(result) < gaps(old position)
+  }
 
   is_made = match move {
     :tile(seat, digit) => position.place(seat, digit)
@@ -39,13 +41,20 @@ pub fn after(take position: Board, move: Move) -> Board {
 pub fn deduce(position: Board) -> Deduction {
   claim (result is :solved) == position.is_solved()
   claim is_sound(position, result)
+  claim never panics
+  claim terminates
 
   if position.is_solved() { return :solved }
   if objections.objection_to(position) is some(objection) { return :broken(objection) }
   if ready_column(position) is some(ready) { return :ready(ready) }
 
+  prove not is_finished(position) by {
+    if is_finished(position) { objections.a_finished_board_that_fits_is_valid(position) }
+  }
+
   var narrowest: Choice? = none
-  for question in questions(position) {
+  for at, question in questions(position) {
+    invariant (narrowest is none) == (at == 0)
     invariant if narrowest is some(best) { is_fair(position, best) }
 
     choice = consider(position, question)
@@ -84,6 +93,7 @@ fn ready_column(position: Board) -> ReadyColumn? {
 
 fn questions(position: Board) -> List<Question> {
   claim every question in result { is_unsettled(position, question) }
+  claim if result.is_empty() { is_finished(position) }
 
   var asked = List<Question>()
   if position.seats.find(none) is some(first) { asked.push(:tile_on(first)) }
@@ -154,7 +164,8 @@ fn answers(position: Board, question: Question) -> List<Move> {
 
 // Returns every valid ring that this position can become, or none if that takes more than
 // `max_deductions`.
-pub fn solutions(position: Board, max_deductions: Int = Int.max_value()) -> List<Board>? {
+pub fn solutions(position: Board, max_deductions: Size? = none) -> List<Board>? {
+  claim if max_deductions is none { result is not none }
   claim if result is some(found) {
     every solution in found { solution.is_solved() and board.leads_to(position, solution) }
   }
@@ -165,7 +176,7 @@ pub fn solutions(position: Board, max_deductions: Int = Int.max_value()) -> List
     }
   }
 
-  var pending: List<Board> = [position], found = List<Board>(), deductions = 0
+  var pending: List<Board> = [position], found = List<Board>(), allowed = max_deductions
   while pending.pop() is some(current) {
     invariant every solution in found { board.leads_to(position, solution) }
     invariant every next in pending { board.is_part_of(position, next) }
@@ -173,8 +184,8 @@ pub fn solutions(position: Board, max_deductions: Int = Int.max_value()) -> List
       if board.leads_to(position, goal) { found.has(goal) or is_ahead(pending, goal) }
     }
 
-    if deductions == max_deductions { return none }
-    deductions += 1
+    if allowed == 0 { return none }
+    allowed = allowed.map(count => count - 1)
     spec rest = pending
     match deduce(current) {
       :solved => {
@@ -260,6 +271,16 @@ pub spec fn is_sound(position: Board, deduction: Deduction) -> Bool {
     :ready(ready) => keeps_every_goal(position, [:tile(ready.seat, ready.digit)])
     :choice(choice) => is_fair(position, choice)
   }
+}
+
+spec fn is_finished(position: Board) -> Bool {
+  (every seat in position.seats { seat is not none })
+    and every row in position.rows { row.start is not none }
+}
+
+// How many tiles and pointers are still to be placed.
+pub spec fn gaps(position: Board) -> Int {
+  position.seats.count(seat => seat is none) + position.rows.count(row => row.start is none)
 }
 
 spec fn is_unsettled(position: Board, question: Question) -> Bool {

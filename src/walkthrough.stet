@@ -6,9 +6,19 @@ import ./scene { Scene }
 
 // The steps are frozen because the whole state is copied at every key.
 pub type Walkthrough { steps: Frozen<List<Step>>, pub readonly at: Size = 0 }
+  claim @at < @steps.size and @steps[@steps.size - 1].point is :solved
+  claim every method { identical(@steps, old @steps) }
 
 pub fn Walkthrough.new(position: Board) -> Walkthrough {
+  proved require board.is_solvable(position)
+  claim result.is_about(position)
+
   Walkthrough { steps: Frozen.of(lesson.teach(position)) }
+}
+
+// Every board that the lesson shows is a position of this puzzle.
+pub spec fn Walkthrough.is_about(self, puzzle: Board) -> Bool {
+  every step in @steps { board.is_same_puzzle(puzzle, step.after) }
 }
 
 pub fn Walkthrough.size(self) -> Size { @steps.size }

@@ -106,3 +106,29 @@ proof fn a_row_without_a_misfit(position: Board, row: Int, product: [DigitSet], 
     prove product[at].meets(seats[(start + at) % seats.size])
   }
 }
+
+// So the reasoning never runs out of things to say: a board with nothing left to place is either
+// solved or open to an objection.
+pub proof fn a_finished_board_that_fits_is_valid(position: Board) {
+  require settled_columns_fit(position)
+  require every seat in position.seats { seat is not none }
+  require every row in position.rows { row.start is not none }
+  claim board.is_valid(position)
+
+  ring = board.ring_of(position)
+  prove every at, row in position.rows { board.is_true_of(ring, row) } by {
+    start = row.start else 0
+    answer = ring[start..] + ring[..start]
+    prove every column in 0..ring.size {
+      total =
+        row.times.multiplier * ring[column] + arithmetic.carry_from(row.times, ring, column + 1)
+      total % row.times.base == answer[column] and (column > 0 or total < row.times.base)
+    } by {
+      columns.carry_is_settled(row.times, ring, position.seats, column + 1)
+      prove column_fits(position, at, column)
+      prove answer[column] == ring[(start + column) % ring.size]
+    }
+
+    arithmetic.working_columns_make_a_product(row.times, ring, answer, ring.size)
+  }
+}
