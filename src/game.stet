@@ -40,6 +40,14 @@ pub fn Game.jump_to_end(edit self, is_last: Bool) {
 pub fn Game.choose_row(edit self, step: Int) { @row = (@row + step).floor_mod(@board.rows.size) }
 
 pub fn Game.place(edit self, digit: Digit) {
+  claim @board.rows == old @board.rows
+  claim @board.seats
+    == if (old @board).left(digit) > 0 {
+      (old @board.seats).with_item_at(old @cursor, digit)
+    } else {
+      old @board.seats
+    }
+
   var next = @board
   if next.place(@cursor, digit) {
     @adopt(next)
@@ -52,6 +60,9 @@ pub fn Game.place(edit self, digit: Digit) {
 }
 
 pub fn Game.lift(edit self) {
+  claim @board.seats == (old @board.seats).with_item_at(@cursor, none)
+    and @board.rows == old @board.rows
+
   var next = @board
   next.lift(@cursor)
   @adopt(next)
@@ -59,12 +70,28 @@ pub fn Game.lift(edit self) {
 
 // Brings the chosen product's pointer to the cursor, or takes it off if it's there already.
 pub fn Game.toggle_pointer(edit self) {
+  claim @board.seats == old @board.seats
+  claim every at, row in old @board.rows {
+    if at != @row or row.is_bolted {
+      @board.rows[at] == row
+    } else if row.start == @cursor {
+      @board.rows[at].start is none
+    } else {
+      @board.rows[at].start == @cursor
+    }
+  }
+
   var next = @board
   start: Size? = if next.rows[@row].start == @cursor { none } else { @cursor }
   if next.point(@row, start) { @adopt(next) } else { @refusal = :bolted }
 }
 
 pub fn Game.turn(edit self, direction: Direction) {
+  claim @board.rows == old @board.rows
+  claim every seat, place in old @board.seats {
+    @board.seats[(seat + direction.step).floor_mod(@board.size())] == place
+  }
+
   var next = @board
   next.turn(direction.step)
   @adopt(next)

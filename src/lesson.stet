@@ -20,6 +20,7 @@ pub data Step { point: Point, before: Board, after: Board, supposed: List<Move> 
 pub fn teach(position: Board) -> List<Step> {
   proved require board.is_solvable(position)
   claim never panics except ["deep recursion"]
+  claim terminates
   claim every step in result {
     is_sound(step) and board.is_same_puzzle(position, step.after)
   }

@@ -23,7 +23,7 @@ pub type Deduction = solved | broken(Objection) | ready(ReadyColumn) | choice(Ch
 pub fn after(take position: Board, move: Move) -> Board {
   claim board.is_same_puzzle(old position, result)
   claim if is_free(old position, move) {
-    adds(old position, move, result) and gaps(result) < gaps(old position)
+    adds(old position, move, result) and gaps(result) == gaps(old position) - 1
   }
 
   is_made = match move {
@@ -115,6 +115,7 @@ fn consider(position: Board, question: Question) -> Choice {
   var choice = Choice { question, open: [], rejected: [] }
   moves = answers(position, question)
   for at, move in moves {
+    invariant choice.open.size <= at
     invariant every kept in choice.open { is_free(position, kept) }
     invariant every rejection in choice.rejected { leads_nowhere(position, rejection.move) }
     invariant every goal: Board {
@@ -134,7 +135,7 @@ fn consider(position: Board, question: Question) -> Choice {
 
 fn answers(position: Board, question: Question) -> List<Move> {
   proved require is_unsettled(position, question)
-  claim keeps_every_goal(position, result)
+  claim keeps_every_goal(position, result) and result.size <= position.size() + 16
 
   match question {
     :tile_on(seat) => {
@@ -165,6 +166,7 @@ fn answers(position: Board, question: Question) -> List<Move> {
 // Returns every valid ring that this position can become, or none if that takes more than
 // `max_deductions`.
 pub fn solutions(position: Board, max_deductions: Size? = none) -> List<Board>? {
+  claim terminates
   claim if max_deductions is none { result is not none }
   claim if result is some(found) {
     every solution in found { solution.is_solved() and board.leads_to(position, solution) }
@@ -178,6 +180,7 @@ pub fn solutions(position: Board, max_deductions: Size? = none) -> List<Board>? 
 
   var pending: List<Board> = [position], found = List<Board>(), allowed = max_deductions
   while pending.pop() is some(current) {
+    decreases work_left(pending, position)
     invariant every solution in found { board.leads_to(position, solution) }
     invariant every next in pending { board.is_part_of(position, next) }
     invariant every goal: Board {
@@ -200,6 +203,9 @@ pub fn solutions(position: Board, max_deductions: Size? = none) -> List<Board>? 
       :broken(_) => {}
       :ready(ready) => pending.push(after(current, :tile(ready.seat, ready.digit)))
       :choice(choice) => for at, move in reverse choice.open {
+        invariant work_left(pending, position)
+          <= work_left(rest, position)
+            + (choice.open.size - at) * work(position.size(), gaps(current) - 1)
         invariant every next in pending { board.is_part_of(position, next) }
         invariant every goal: Board {
           if is_ahead(rest, goal)
@@ -260,6 +266,7 @@ pub spec fn leads_nowhere(position: Board, move: Move) -> Bool {
 
 pub spec fn is_fair(position: Board, choice: Choice) -> Bool {
   keeps_every_goal(position, choice.open)
+    and choice.open.size <= position.seats.size + 16
     and every rejection in choice.rejected { leads_nowhere(position, rejection.move) }
 }
 
@@ -292,4 +299,19 @@ spec fn is_unsettled(position: Board, question: Question) -> Bool {
 
 spec fn is_ahead(positions: [Board], goal: Board) -> Bool {
   any position in positions { board.leads_to(position, goal) }
+}
+
+// A bound on the deductions that follow from a position. No question has more answers than there
+// are seats or digits.
+spec fn work(seats: Int, unplaced: Int) -> Int {
+  claim result >= 1
+  decreases unplaced
+
+  if unplaced < 0 or seats < 0 { 1 } else { 1 + (seats + 16) * work(seats, unplaced - 1) }
+}
+
+spec fn work_left(pending: [Board], puzzle: Board) -> Int {
+  claim result >= 0
+
+  pending.sum(position => work(puzzle.seats.size, gaps(position)))
 }
