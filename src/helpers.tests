@@ -1,7 +1,11 @@
 // What several modules' tests share.
+import big
+import random
 import ./arithmetic { Times }
 import ./board { Board, Row }
 import ./digits { Base, Digit }
+import ./finder { Finder, Length, PlayableBase }
+import ./reasoning
 
 // Reads digits such as "076923".
 pub fn number(text: Str) -> List<Digit> {
@@ -28,5 +32,62 @@ pub fn laid(take position: Board, seats: Str, starts: [Size] = []) -> Board {
   }
 
   for row, start in starts { _ = position.point(row, start) }
+  position
+}
+
+// Whether a board is solved, going by big integers and none of the program's own arithmetic.
+pub fn multiplies_out(position: Board) -> Bool {
+  ring = digits.spell(position.seats.filter_map(seat => seat))
+  ring.size == position.tiles.size
+    and number(ring).sorted() == position.tiles
+    and position.rows.all(
+      row => row.start is some(start)
+        and exact(ring, position.base).mul_int(row.times.multiplier)
+          == exact("{ring[start..]}{ring[..start]}", position.base)
+    )
+}
+
+pub fn exact(ring: Str, base: Base) -> big.Integer {
+  big.Integer.parse_radix(ring, base, ring.size) else panic("not a number in this base")
+}
+
+// A puzzle that the finder deals, with all of its valid rings.
+pub data Deal { empty: Board, goals: List<Board> }
+
+pub fn deal(base: PlayableBase, length: Length, seed: Int) -> Deal? {
+  var dealer = Finder.new(seed)
+  empty = try dealer.find(base, length)
+  Deal { empty, goals: reasoning.solutions(empty) else panic("there's no limit") }
+}
+
+// A position that a player might reach: anything from none to all of a valid ring, and then some
+// tiles and pointers put down at random.
+pub fn Deal.position(self, slips: Size, edit rng: random.Rng) -> Board {
+  goal = @goals[rng.below(@goals.size)]
+  var position = @empty
+  size = position.size()
+  kept_in_four = rng.below(5)
+  for seat, place in goal.seats {
+    if place is some(digit) and rng.below(4) < kept_in_four { _ = position.place(seat, digit) }
+  }
+
+  for at, row in goal.rows {
+    if rng.below(2) == 0 { _ = position.point(at, row.start) }
+  }
+
+  for _ in 0..slips {
+    if rng.below(4) == 0 {
+      _ = position.point(rng.below(position.rows.size), rng.below(size))
+      continue
+    }
+
+    digit = position.tiles[rng.below(size)]
+    if position.left(digit) == 0 {
+      position.lift(position.seats.find(digit) else panic("it's placed"))
+    }
+
+    _ = position.place(rng.below(size), digit)
+  }
+
   position
 }

@@ -1,5 +1,7 @@
-import ./helpers { laid, puzzle }
+import random
 import ./digits
+import ./finder { Length }
+import ./helpers { laid, puzzle }
 
 fn sevenths() -> Board { puzzle(10, "142857", [2, 3]) }
 
@@ -61,5 +63,56 @@ test "from any position, what's taught as certain is true of every valid ring th
         expect differences(step.after, ring).is_empty()
       }
     }
+  }
+}
+
+// How many of a position's tiles and pointers a valid ring doesn't have.
+fn distance(position: Board, goal: Board) -> Int {
+  var count = 0
+  for at, seat in position.seats { count += Int(seat is not none and seat != goal.seats[at]) }
+  for at, row in position.rows {
+    count += Int(row.start is not none and row.start != goal.rows[at].start)
+  }
+
+  count
+}
+
+fn pieces_on(position: Board) -> Int {
+  position.seats.count(seat => seat is not none) + position.rows.count(row => row.start is not none)
+}
+
+test "on every kind of dealt puzzle, a lesson is one unbroken chain that takes back the least" {
+  set_time_limit(120s)
+  base = each(6..=16)
+  dealt = helpers.deal(base, each(Length.all), seed: 100 + base) else return
+  var rng = random.new(base)
+  for slips in [0, 0, 1, 1, 2, 5] {
+    position = dealt.position(slips, edit rng)
+    steps = teach(position)
+    nearest = dealt.goals.map(goal => distance(position, goal)).min() else panic("it has a goal")
+    expect steps.count(step => step.point is :take_back(_)) == min(nearest, 1)
+
+    var current = position, forks = List<Board>()
+    for step in steps {
+      match step.point {
+        :retry(_, _, _) => expect forks.has(step.before)
+        :take_back(mistakes) => {
+          expect step.before == position and mistakes.size == nearest
+          expect distance(step.after, position) == 0
+            and pieces_on(step.after) == pieces_on(position) - nearest
+        }
+        else => expect step.before == current
+      }
+
+      if step.point is :suppose(_) { forks.push(step.before) }
+      if step.point is not :take_back(_) {
+        expect distance(step.before, step.after) == 0
+        expect pieces_on(step.after) - pieces_on(step.before) == Int(step.point.move() is not none)
+      }
+
+      current = step.after
+    }
+
+    expect helpers.multiplies_out(current) and distance(position, current) == nearest
   }
 }

@@ -1,3 +1,5 @@
+import ./arithmetic { Times }
+import ./board { Row }
 import ./digits { Base }
 import ./helpers { laid, puzzle }
 
@@ -62,4 +64,64 @@ test "for every small tray, reasoning finds just the rings that trying every num
 
   // Base 10 has no ring this short, and that's worth finding too.
   expect (count > 0) == (base != 10)
+}
+
+// Where each multiple of a number can be read from, going by machine integers.
+fn starts_by_multiplier(number: Int, base: Base, size: Size) -> List<(Digit, Size)> {
+  var found = List<(Digit, Size)>()
+  for start in 0..size {
+    tail = base.pow(size - start)
+    turned = number % tail * base.pow(start) + number / tail
+    if turned % number == 0 and 2 <= turned / number < base { found.push((turned / number, start)) }
+  }
+
+  found
+}
+
+test "with any multipliers and any bolted pointer, reasoning finds just what trying every number does" {
+  set_time_limit(120s)
+  (base, size) = each((6, 6), (7, 6), (8, 6), (10, 6), (11, 5), (12, 4), (13, 4), (16, 5))
+  var by_tiles = Map<List<Digit>, List<(Text, List<(Digit, Size)>)>>()
+  for number in 1..base.pow(size) / 2 + 1 {
+    starts = starts_by_multiplier(number, base, size)
+    if starts.is_empty() { continue }
+    ring = digits.in_base(number, base).pad_start(size, '0')
+    by_tiles.get_or_insert(helpers.number(ring).sorted(), []).push((ring, starts))
+  }
+
+  expect by_tiles.size > 0
+  for tiles, rings in by_tiles {
+    usable = Set.of(rings.flat_map(ring => ring.1.map(start => start.0))).keys().sorted()
+    for picks in 1..1 << usable.size {
+      multipliers = usable.filter(digit => (picks >> (usable.find(digit) else 0)) % 2 == 1)
+      if multipliers.size > 4 { continue }
+
+      // The last round bolts nothing.
+      for bolt in 0..=size {
+        rows = multipliers.map(multiplier => {
+          is_bolted = multiplier == multipliers[picks % multipliers.size] and bolt < size
+          Row {
+            times: Times { base, multiplier },
+            start: if is_bolted { bolt } else { none },
+            is_bolted,
+          }
+        })
+
+        var expected = List<Text>()
+        for (ring, starts) in rings {
+          var ways = 1
+          for row in rows {
+            ways *= starts.count(
+              ((multiplier, start)) => multiplier == row.times.multiplier
+                and (row.start else start) == start
+            )
+          }
+
+          expected.grow_by(ways, ring)
+        }
+
+        expect rings_of(Board.new(base, tiles, rows)) == expected
+      }
+    }
+  }
 }
