@@ -105,7 +105,7 @@ fn puzzle_from(ring: Cycle, base: Base, length: Length, edit rng: random.Rng) ->
 // The lesson isn't tedious, and every valid ring can be found quickly, as the teacher needs to when
 // the player is at a dead end. Each digit of the base may begin one.
 fn is_teachable(puzzle: Board) -> Bool {
-  straight_chain = puzzle.size() + puzzle.rows.size + 1
+  straight_chain = puzzle.size() + puzzle.rows.count(row => row.start is none) + 1
   lesson.is_solved_within(puzzle, straight_chain + max_wasted_steps)
     and reasoning.solutions(puzzle, max_deductions: 3 * puzzle.base * straight_chain) is not none
 }

@@ -1,3 +1,5 @@
+import ./helpers
+
 test "every kind of ring that's listed is found, and its lesson ends in a valid ring" {
   set_time_limit(120s)
   base = each(6..=16)
@@ -28,3 +30,64 @@ test "a seed always gives the same puzzle" {
 }
 
 expect seat_range(10, :short) == (6, 6) and seat_range(6, :epic) is none
+
+test "every ring that the finder can start from is true of each of its multipliers" {
+  set_time_limit(120s)
+  base = each(6..=16)
+  for ring in rings(base, each(Length.all)) {
+    rows = multipliers(ring, base).map(multiplier => Row {
+      times: Times { base, multiplier },
+      start: ring.start_of(multiplier),
+    })
+
+    expect rows.size >= 2
+    expect helpers.multiplies_out(
+      helpers.laid(Board.new(base, ring.digits, rows), digits.spell(ring.digits))
+    )
+  }
+}
+
+test "whatever the seed, deal after deal is a fair puzzle of the kind that was asked for" (
+  seed: Int,
+  base: PlayableBase,
+  length: Length,
+) {
+  set_time_limit(120s)
+  var finder = Finder.new(seed)
+  for _ in 0..3 { expect_fair(finder.find(base, length), base, length) }
+}
+
+test "every kind stays fair as its rings are dealt again" {
+  set_time_limit(120s)
+  base = each(6..=16)
+  length = each(Length.all)
+  var finder = Finder.new(-base)
+  for _ in 0..5 { expect_fair(finder.find(base, length), base, length) }
+}
+
+test "a bolted pointer, which takes no step to place, doesn't buy a thirteenth wasted step" {
+  var finder = Finder.new(0)
+  for _ in 0..3 { expect_fair(finder.find(9, :medium), 9, :medium) }
+}
+
+// The limits are those in NOTES.md and README.md, and are written out so that they don't follow the
+// finder's own.
+fn expect_fair(found: Board?, base: PlayableBase, length: Length) {
+  expect (found is none) == (seat_range(base, length) is none)
+  puzzle = found else return
+  (fewest, most) = [(4, 7), (8, 18), (19, 40), (41, 148)][Int(length)]
+  expect puzzle.base == base and fewest <= puzzle.size() <= most
+  expect puzzle.seats.all(seat => seat is none) and 2 <= puzzle.rows.size <= 4
+  expect Set.of(puzzle.rows.map(row => row.times.multiplier)).size == puzzle.rows.size
+
+  clues = puzzle.rows.filter(row => row.start is not none)
+  expect clues.size <= 1 and clues.all(row => row.is_bolted)
+  if length is :long | :epic {
+    expect clues.map(row => row.start) == [some(puzzle.size() - 1)]
+  }
+
+  // A step is wasted unless what it places is still there at the end, or it's the last.
+  steps = lesson.teach(puzzle)
+  expect steps.size - (puzzle.size() + puzzle.rows.size - clues.size + 1) <= 12
+  expect helpers.multiplies_out(steps[steps.size - 1].after)
+}
