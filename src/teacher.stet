@@ -145,6 +145,7 @@ fn on_misfit(position: Board, row: Size, column: Size) -> Text {
   digit = position.seats[seat] else return "{gives}, but the tray has none for {words.seat(seat)}"
   if is_vague(objections.written_digits(position, row)[column]) {
     "{column_terms(position, row, column)} can't end in the {glyph(digit)} on {words.seat(seat)}"
+      + if could_spill(position, row, column) { " without spilling" } else { "" }
   } else {
     "{gives}, but {words.seat(seat)} is {glyph(digit)}"
   }
@@ -181,8 +182,14 @@ fn column_terms(position: Board, row: Size, at: Size) -> Text {
 
 fn column_gives(position: Board, row: Size, at: Size) -> Text {
   written = words.one_of(objections.written_digits(position, row)[at].list())
-  could_spill = at == 0 and columns.carries(position.rows[row].times, position.seats)[0].high > 0
-  "{column_terms(position, row, at)} ends in {written}{if could_spill { " or spills" } else { "" }}"
+  spill = if could_spill(position, row, at) { " or spills" } else { "" }
+  "{column_terms(position, row, at)} ends in {written}{spill}"
+}
+
+// The digits that a column writes leave out any that it would write by spilling, so the words have
+// to allow for those.
+fn could_spill(position: Board, row: Size, at: Size) -> Bool {
+  at == 0 and columns.carries(position.rows[row].times, position.seats)[0].high > 0
 }
 
 fn is_vague(set: DigitSet) -> Bool { set.list().size > 3 }
