@@ -99,7 +99,10 @@ fn draw_pointers(edit frame: Frame, shown: Scene, seat: Size, turn: F64) {
   arrow = if labels.size > 1 { "+" } else { arrows[(turn * 8.0).round().to_int_clamped(0, 8) % 8] }
   text = if 0.0 < turn < 0.5 { "{label}{arrow}" } else { "{arrow}{label}" }
   (column, row) = cell_at(pointer_orbit, turn)
-  put_centered(edit frame, (column, row), text, style)
+
+  // A label is three cells wide, so two that are just either side of the middle would overlap.
+  outward = if (column - hub.0).abs() == 1 { column - hub.0 } else { 0 }
+  put_centered(edit frame, (column + outward, row), text, style)
 }
 
 // The pointers that aren't placed yet wait in the middle.

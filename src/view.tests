@@ -1,6 +1,8 @@
 // A Session runs the view with no terminal.
-import ./finder { Finder }
+import random
+import ./finder { Finder, Length }
 import ./helpers { puzzle }
+import ./screen
 
 const up = "\x1b[A"
 const down = "\x1b[B"
@@ -125,8 +127,78 @@ test "no run of keys breaks the screen, and the teacher can always finish" (choi
 
     // Every screen ends with its keys.
     expect frame.text().contains("Esc back") or frame.text().contains("q quit")
+    expect_shows_state(frame, state)
   }
 
   for key in [Key.escape, Key.char('t'), Key.end, Key.enter] { _ = state.press(key) }
   expect state.game.board.is_solved()
+}
+
+fn expect_shows_state(frame: Frame, state: App) {
+  match state.mode {
+    :playing => screen.expect_shows(frame, state.game.board, state.game.cursor, state.game.row)
+    :learning(place) =>
+      screen.expect_shows(frame, place.step().after, place.scene().seat, place.scene().row)
+    :choosing(_, _) | :reading_help => {}
+  }
+}
+
+fn expect_drawn_truly(edit state: App, columns: Int) {
+  var session = ui.Session.new((columns, 24))
+  frame = session.render((edit provider) => with ui.View = edit provider { show(edit state) })
+  expect_shows_state(frame, state)
+}
+
+test "every kind of dealt puzzle is drawn as it stands, in play and in a lesson" {
+  set_time_limit(120s)
+  base = each(6..=16)
+  dealt = helpers.deal(base, each(Length.all), seed: 400 + base) else return
+  var rng = random.new(base)
+  for position in [dealt.goals[0]] + List.filled_by(8, at => dealt.position(at % 4, edit rng)) {
+    var state = app_with(position)
+    for _ in 0..rng.below(position.size()) { _ = state.press(:right) }
+    for _ in 0..rng.below(4) { _ = state.press(:down) }
+    expect_drawn_truly(edit state, columns: 80)
+    expect_drawn_truly(edit state, columns: 81 + rng.below(280))
+
+    _ = state.press(:char('t'))
+    for _ in 0..rng.below(10) { _ = state.press(:right) }
+    expect_drawn_truly(edit state, columns: 80)
+  }
+}
+
+test "a ring of any size is drawn truly from every seat, with its leading zeros" {
+  set_time_limit(120s)
+  size = each(4..=22)
+  tiles = "000123456789ABCDEF0123"[..size]
+  var state = app_with(helpers.laid(puzzle(16, tiles, [2, 3, 10, 15]), tiles))
+  for seat in 0..size {
+    // The pointers follow the cursor around, so each seat gets one with others beside it.
+    for key in [Key.char(' '), Key.down, Key.right] { _ = state.press(key) }
+    expect_drawn_truly(edit state, columns: 80 + seat % 3)
+  }
+}
+
+test "the two pointers at the bottom of a ring of 17 don't overlap" {
+  position = helpers.laid(puzzle(10, "01234567890123456", [2, 3]), "", [8, 9])
+  expect screen_after("", position).contains("↓×3 ×2↓")
+}
+
+test "the longest ring scrolls truly past every seat" {
+  set_time_limit(120s)
+  var dealer = Finder.new(1)
+  empty = dealer.find(15, :epic) else panic("there's such a ring")
+  var state = app_with(empty)
+  for key in [Key.char('t'), Key.end, Key.enter] { _ = state.press(key) }
+
+  // One tile moves to another's seat, so that there are bad marks to scroll out of sight.
+  var position = state.game.board
+  moved = position.seats[100] else panic("it's full")
+  position.lift(100)
+  expect position.size() == 148 and position.seats[40] != moved and position.place(40, moved)
+  state = app_with(position)
+  for _ in 0..148 {
+    expect_drawn_truly(edit state, columns: 80)
+    _ = state.press(:right)
+  }
 }
