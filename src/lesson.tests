@@ -116,3 +116,16 @@ test "on every kind of dealt puzzle, a lesson is one unbroken chain that takes b
     expect helpers.multiplies_out(current) and distance(position, current) == nearest
   }
 }
+
+test "a step lists every guess that it rests on" {
+  empty = puzzle(6, "0313452421", [each(2, 3, 5)])
+  goals = reasoning.solutions(empty) else panic("there's no limit")
+  steps = teach(empty)
+  expect steps.any(step => step.supposed.size > 1)
+  for step in steps {
+    var guessed = empty
+    for guess in step.supposed { guessed = reasoning.after(guessed, guess) }
+    expect distance(guessed, step.after) == 0
+    expect goals.all(goal => distance(guessed, goal) > 0 or distance(step.after, goal) == 0)
+  }
+}

@@ -136,7 +136,7 @@ fn expect_pointer(label: Str, position: Board, seat: Int) {
 }
 
 // The seats from `first` on, and the cell that each one's column is in.
-data Columns { first: Int, cells: List<Int> }
+data Columns { first: Int, cells: List<Int>, cursor: Int }
 
 fn expect_sums(lines: [List<Cell>], position: Board, cursor: Int, chosen: Int?) {
   shown = expect_number(lines[0], lines[1], position, cursor)
@@ -167,7 +167,7 @@ fn expect_number(heading: [Cell], line: [Cell], position: Board, cursor: Int) ->
   if end < position.seats.size { expected.push("…") }
   expect words_in(line).map(word => word.text) == expected
   expect cells.size >= min(position.seats.size, 17)
-  Columns { first, cells }
+  Columns { first, cells, cursor }
 }
 
 fn face(place: Int?) -> Text {
@@ -198,6 +198,7 @@ fn expect_product(lines: [List<Cell>], shown: Columns, position: Board, row: Int
     }
 
     expect lines[0][cell].style.dim == (sum.carries.size > 1 and needed_carry(sum) is not none)
+    expect lines[1][cell].style.reverse == (sum.answer_seat == shown.cursor)
     expected[1][cell] = face(sum.answer)
     expected[2][cell] = mark_or_digit(sum)
   }

@@ -2,6 +2,7 @@
 import random
 import ./finder { Finder, Length }
 import ./helpers { puzzle }
+import ./lesson
 import ./screen
 
 const up = "\x1b[A"
@@ -77,6 +78,17 @@ test "a lesson changes the player's board only if it's kept, and that can be und
 
 test "a step that rests on a guess says so" {
   expect screen_after("t ").contains("(This supposes that seat 1 is 1.)")
+}
+
+test "a step that rests on several guesses names them all" {
+  position = puzzle(6, "0313452421", [2])
+  steps = lesson.teach(position)
+  at = steps.find_where(
+    step => step.supposed.size > 1 and step.point is not :suppose(_) | :retry(_, _, _)
+  ) else panic("no step rests on several guesses")
+  guesses = steps[at].supposed.map(guess => teacher.statement(position, guess))
+  expect screen_after("t{right.repeat(at)}", position, (200, 40))
+    .contains("(This supposes that {words.listed(guesses, "and")}.)")
 }
 
 test "Tab skips the proof of a dead end" {

@@ -52,6 +52,7 @@ pub fn with_gaps(places: [Digit?]) -> Text {
   places.map(place => if place is some(digit) { glyph(digit) } else { "·" }).join("")
 }
 
+expect carry_range(Carry { low: 10, high: 11 }) == "A or B"
 expect one_of([1]) == "1" and one_of([1, 2, 11]) == "1, 2 or B"
 
 expect column_sum(Times { base: 12, multiplier: 3 }, 7, Carry { low: 2, high: 2 })
