@@ -109,6 +109,8 @@ pub proof fn working_columns_make_a_product(
 
   if size > 0 {
     working_columns_make_a_product(times, number, answer, size - 1)
+
+    // One more column takes the carry that the others were given.
     one_column(times, number, answer, size - 1, carry_from(times, number, size))
   }
 }

@@ -25,11 +25,7 @@ pub fn DigitSet.of(members: [Digit]) -> DigitSet {
   claim every digit in 0..16 { result.has(digit) == members.has(digit) }
 
   var set = DigitSet.empty()
-  for at, member in members {
-    invariant every digit in 0..16 { set.has(digit) == members[..at].has(digit) }
-
-    set.add(member)
-  }
+  for member in members { set.add(member) }
 
   set
 }

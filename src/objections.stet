@@ -79,6 +79,7 @@ fn column_digits(times: Times, tops: DigitSet, given: Carry, is_first: Bool) -> 
 
   var written = DigitSet.empty()
   for top in 0..times.base {
+    // The set has just what the smaller tops can write. The inner loop adds what this one can.
     invariant every digit in 0..16 {
       written.has(digit) == any done in 0..top {
         tops.has(done) and top_writes(times, done, given.low, given.high + 1, is_first, digit)
@@ -136,8 +137,6 @@ pub fn objection_to(position: Board) -> Objection? {
   }
 
   for row, product in written {
-    invariant every done in 0..row { row_fits(position, done) }
-
     start = position.rows[row].start else continue
     if last_misfit(product, seats, start) is some(column) { return :misfit(row, column) }
     proof a_row_without_a_misfit(position, row, product, seats)

@@ -55,7 +55,6 @@ pub fn deduce(position: Board) -> Deduction {
   var narrowest: Choice? = none
   for at, question in questions(position) {
     invariant (narrowest is none) == (at == 0)
-    invariant if narrowest is some(best) { is_fair(position, best) }
 
     choice = consider(position, question)
     if choice.open.size <= 1 { return :choice(choice) }
@@ -115,9 +114,7 @@ fn consider(position: Board, question: Question) -> Choice {
   var choice = Choice { question, open: [], rejected: [] }
   moves = answers(position, question)
   for at, move in moves {
-    invariant choice.open.size <= at
     invariant every kept in choice.open { is_free(position, kept) }
-    invariant every rejection in choice.rejected { leads_nowhere(position, rejection.move) }
     invariant every goal: Board {
       if board.leads_to(position, goal) and has_any(goal, moves[..at]) {
         has_any(goal, choice.open)

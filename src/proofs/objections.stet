@@ -17,9 +17,7 @@ pub proof fn starts_are_apart(goal: Board) {
   ring = board.ring_of(goal)
   prove goal.seats.count(seat => seat == 0) < goal.seats.size
   prove any seat in goal.seats { seat != 0 }
-  prove any digit in ring { digit > 0 }
   arithmetic.only_zeros_spell_zero(goal.base, ring)
-  prove ring[0..] + ring[..0] == ring
 }
 
 // The goal's tile for an empty seat is in the tray, since the goal would otherwise have too many.
@@ -29,11 +27,8 @@ pub proof fn a_goal_is_supplied(position: Board, goal: Board, seat: Int) {
   claim goal.seats[seat] is some(digit) and position.tiles.has(digit) and digit < position.base
 
   digit = goal.seats[seat] else 0
-  count_range(goal.seats, place => place == digit)
   count_range(goal.tiles, it => it == digit)
-  prove goal.seats.count(place => place == digit) <= goal.tiles.count(it => it == digit)
   if position.seats[seat] is none {
-    count_with(position.seats, seat, some(digit), place => place == digit)
     filling_adds(position.seats.with_item_at(seat, digit), goal.seats, digit)
   }
 }
@@ -91,8 +86,6 @@ proof fn a_goal_passes(
     digit = goal.seats[(start + column) % seats.size] else 0
     prove writes(times, top, carry, column == 0, digit)
     prove top_writes(times, top, given.low, given.high + 1, column == 0, digit)
-    prove seats[column].has(top)
-    prove could_write(times, seats[column], given, column == 0, digit)
   }
 }
 
@@ -126,7 +119,6 @@ pub proof fn a_finished_board_that_fits_is_valid(position: Board) {
     } by {
       columns.carry_is_settled(row.times, ring, position.seats, column + 1)
       prove column_fits(position, at, column)
-      prove answer[column] == ring[(start + column) % ring.size]
     }
 
     arithmetic.working_columns_make_a_product(row.times, ring, answer, ring.size)
