@@ -129,6 +129,12 @@ pub fn Board.answer(self, row: Size) -> List<Digit?> {
 
 pub fn Board.columns(self, row: Size) -> List<Column> {
   require row < @rows.size
+  claim result.size == @size()
+  claim if @answer(row) returns answer {
+    every at, column in result {
+      column == columns.column_at(@rows[row].times, @seats, answer, at)
+    }
+  }
 
   columns.columns(@rows[row].times, @seats, @answer(row))
 }

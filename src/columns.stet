@@ -147,7 +147,7 @@ pub spec fn carry_out_of(times: Times, number: [Digit?], at: Int) -> Carry {
   }
 }
 
-spec fn column_at(times: Times, number: [Digit?], answer: [Digit?], at: Int) -> Column {
+pub spec fn column_at(times: Times, number: [Digit?], answer: [Digit?], at: Int) -> Column {
   require 0 <= at < number.size, number.size == answer.size
 
   Column {
