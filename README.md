@@ -45,29 +45,56 @@ some other carry than the one it's getting.
 - A board counts as solved exactly when the ring is full, every pointer is placed, and each
   multiplier times the number equals the number read from its pointer. That's as whole numbers of
   any size, in the chosen base. So every valid ring is accepted, and no other is.
-- A column's mark is "wrong" exactly when no carry below the multiplier, and no digit for an empty
-  seat, could make it work. Nothing carries into the units or out of the first column.
+- A column gets ✗ exactly when no carry below the multiplier, and no digit for an empty seat, could
+  make it work. Nothing carries into the units or out of the first column. It gets ≠ exactly when
+  some carry could, but none from the least to the most that N's digits to its right could give.
+- A column gets ✓ exactly when it has both its digits, its carry is settled, and it works. It then
+  works however N's empty seats are filled. Once a column has both its digits, and N has all those to
+  its right, it always has a mark: ✓ if it works with the true carry, and otherwise ≠ or ✗.
 - While your tiles and a product's pointer are part of a valid ring, none of that product's columns
   gets ✗ or ≠.
 - The ring never has more tiles of a digit than the set does, and the tray's count is the rest.
+- Placing or lifting a tile changes just that seat, and moving a pointer just that pointer. Turning
+  moves every tile by one seat, and no pointer. Clearing leaves only a bolted pointer. Nothing that
+  you do to a puzzle, not even undo or keeping a lesson's board, changes its set of tiles or its
+  products, or moves a bolted pointer.
+- The teacher never rules out something that would work, for any tiles, multipliers and bolts. Of
+  the valid rings that a step's board could become, all have what the step places as certain, none
+  has an answer that it rejects or a guess that it gives up, and at a dead end there are none.
+- From any position of a puzzle that can be solved, the lesson ends, and in a valid ring. If what
+  you've placed is part of a valid ring, the lesson ends in one that has all of it. Working out the
+  lesson can't panic, unless it runs out of stack.
+
+The proofs stop at boards, marks and a lesson's steps. They don't cover which key does what, the
+words, the drawing, or how long anything takes.
 
 ## What's checked as it runs
-A puzzle is dealt only after the teacher has solved it, by that same proved test.
+A puzzle is dealt only after the teacher has solved it. It's proved that no puzzle reaches the screen
+without that check, so the one that you're playing can always be solved. That any puzzle passes the
+check is only tested.
 
 ## What's only tested
-- The teacher's reasoning. It finds just the rings that trying every number finds, for every tray
-  of 3 to 8 tiles in nine pairs of a base and a size, with one multiplier or two adjacent ones. Its
-  wording is tested by examples.
-- That the finder has a puzzle for each kind in the menu, and the fraction shown for a solved ring.
-- Undo, the keys, and all drawing, including leading zeros and that each mark is drawn in its place.
-  test/run.py plays the built program on a ring of 148 seats.
+- **The finder.** Every ring that it can start from is checked with big integers. On many seeds, it
+  deals a puzzle of each kind in the menu, with the right size and bolt, and with a lesson that
+  wastes at most 12 steps.
+- **The shape of a lesson:** that each step follows from the last and lists the guesses that it rests
+  on, and that the fewest tiles and pointers are taken back.
+- **The words.** Tests read the teacher's and the commentary's sentences back, and check their sums,
+  carries, seats, reasons and fractions against a plain model. They use sampled positions of every
+  kind of puzzle, and for the commentary, every way to lay out one ring of four seats.
+- **The drawing.** Tests read the screen back, and compare its tiles, pointers, digits, leading
+  zeros, carries, marks and tray with that model. They use every kind of puzzle, every ring size from
+  4 to 22, and each scroll position of a ring of 148. Colours aren't checked.
+- **The keys,** and that undo leads back through every position. test/run.py plays the built program
+  on a ring of 148 seats.
 
 ## Where things are
 | In src/ | |
 |-|-|
 | digits, arithmetic, columns, board | The rules, with their proofs |
-| objections, reasoning, lesson | What can be deduced, and the chain that's taught |
+| objections, reasoning, lesson | What can be deduced, and the chain that's taught. proofs/ has the lemmas for objections |
 | fractions, finder | New rings |
 | game, walkthrough, menu, app | What the keys change |
 | words, commentary, teacher, help | What's said |
 | scene, ring_view, sums_view, view, main | The screen |
+| model, reading, screen, helpers (.tests only) | The plain model, the readers of sentences and screens, and sample positions |
