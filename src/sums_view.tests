@@ -42,3 +42,10 @@ test "a long ring scrolls to the cursor, and warns of a bad mark out of sight" {
   expect shown[0].ends_with("35        40") and shown[1].starts_with(" N      … ·")
   expect shown[3].starts_with("▸N×2    !")
 }
+
+// 2 × 1 ends in 3 with a carry of 1, but the 3 to its right gives none.
+test "a column that's out of sight isn't called wrong if only its carry is off" {
+  position = laid(puzzle(10, "0123456789".repeat(4), [2]), "13", [1])
+  expect picture(position)[4] == " from 2   ≠"
+  expect picture(position, seat: 39)[3].starts_with("▸N×2    ≠")
+}
