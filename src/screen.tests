@@ -203,12 +203,29 @@ fn expect_product(lines: [List<Cell>], shown: Columns, position: Board, row: Int
     expected[2][cell] = mark_or_digit(sum)
   }
 
-  if sums[..shown.first].any(sum => sum.is_bad()) { expected[1][shown.cells[0] - pitch] = "!" }
-  if sums[shown.first + shown.cells.size..].any(sum => sum.is_bad()) {
-    expected[1][shown.cells[shown.cells.size - 1] + pitch] = "!"
+  for (hidden, cell) in [
+    (sums[..shown.first], shown.cells[0] - pitch),
+    (sums[shown.first + shown.cells.size..], shown.cells[shown.cells.size - 1] + pitch),
+  ] {
+    marks = hidden.map(sum => sum.mark())
+    if marks.has("≠") { expected[1][cell] = "≠" }
+    if marks.has("✗") { expected[1][cell] = "!" }
+  }
+
+  for line in lines {
+    for cell in line { expect_colored_as_in_help(cell) }
   }
 
   expect lines.map(line => text_of(line)) == expected.map(line => line.join(""))
+}
+
+fn expect_colored_as_in_help(cell: Cell) {
+  match cell.letter[..] {
+    "✓" => expect cell.style.color == :green
+    "≠" => expect cell.style.color == :yellow
+    "✗" | "!" => expect cell.style.color == :red
+    else => {}
+  }
 }
 
 fn needed_carry(sum: Sum) -> Int? {
