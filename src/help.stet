@@ -14,8 +14,9 @@ const rules = [
 const marks = [
   ("✓", scene.good, "the column works"),
   ("≠", scene.doubtful, "it could work, but not with the carry that it's getting"),
-  ("✗", scene.bad, "no carry could make it work (! if it's off the screen)"),
+  ("✗", scene.bad, "no carry could make it work"),
   ("7", scene.faint, "under a column, the digit it writes; above, the carry it needs"),
+  ("…", Style {}, "more columns; below it, ! if one of them has ✗, or else ≠ if one has ≠"),
 ]
 
 const keys = [
@@ -43,10 +44,10 @@ pub fn draw(edit frame: Frame) {
   }
 
   for at, (key, action) in keys {
-    (column, line) = (3 + 38 * (at % 2), 14 + at / 2)
+    (column, line) = (3 + 38 * (at % 2), 15 + at / 2)
     frame.put(column, line, key, Style { bold: true })
     frame.put(column + 11, line, action, Style {})
   }
 
-  frame.put(1, 21, "After a tile, the cursor carries on the way you last moved it.", scene.faint)
+  frame.put(1, 22, "After a tile, the cursor carries on the way you last moved it.", scene.faint)
 }

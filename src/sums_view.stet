@@ -88,18 +88,19 @@ fn draw_product(edit frame: Frame, shown: Scene, window: Window, row: Size, top:
     if symbol != " " { frame.put(cell, top + 2, symbol, mark_style) }
   }
 
-  // A bad mark mustn't go unseen just because its column is off the screen.
-  if has_bad_mark(all_columns[..window.first], times) {
-    frame.put(label_width - 1, top + 1, "!", scene.bad)
-  }
-
-  if has_bad_mark(all_columns[window.end..], times) {
-    frame.put(window.cell_of(window.end), top + 1, "!", scene.bad)
-  }
+  draw_worst_mark(edit frame, label_width - 1, top + 1, all_columns[..window.first], times)
+  draw_worst_mark(edit frame, window.cell_of(window.end), top + 1, all_columns[window.end..], times)
 }
 
-fn has_bad_mark(hidden: [Column], times: Times) -> Bool {
-  hidden.any(column => column.mark(times) is :wrong | :clash)
+// A bad mark mustn't go unseen just because its column is off the screen.
+fn draw_worst_mark(edit frame: Frame, cell: Int, line: Int, hidden: [Column], times: Times) {
+  marks = hidden.map(column => column.mark(times))
+  if marks.has(:wrong) {
+    frame.put(cell, line, "!", scene.bad)
+  } else if marks.has(:clash) {
+    (symbol, style) = mark_look(:clash)
+    frame.put(cell, line, symbol, style)
+  }
 }
 
 fn draw_labels(edit frame: Frame, shown: Scene, row: Size, top: Int) {
