@@ -49,3 +49,10 @@ test "a column that's out of sight isn't called wrong if only its carry is off" 
   expect picture(position)[4] == " from 2   ≠"
   expect picture(position, seat: 39)[3].starts_with("▸N×2    ≠")
 }
+
+// 3 × 3 + 1 does end in 0, but it's 10, and the first column mustn't carry.
+test "a first column isn't said to need a carry that would make it spill" {
+  shown = picture(laid(puzzle(10, "076923", [3]), "3.0...", [2]))
+  expect shown[4].starts_with(" from 3    ✗")
+  expect shown[2].starts_with(" carry      ")
+}
