@@ -110,9 +110,9 @@ pub fn Column.needed_carry(self, times: Times) -> Digit? {
   claim every carry in 0..times.base {
     (result == carry)
       == (@top is some(top)
-        and @answer is some(answer)
+        and @answer is not none
         and carry < times.multiplier
-        and (times.multiplier * top + carry) % times.base == answer % times.base)
+        and could_hold(self, times, top, carry))
   }
 
   carry = (try @answer - times.multiplier * try @top).floor_mod(times.base)

@@ -229,8 +229,8 @@ fn expect_colored_as_in_help(cell: Cell) {
 }
 
 fn needed_carry(sum: Sum) -> Int? {
-  (top, answer) = (try sum.top, try sum.answer)
-  sum.any_carry().find_where(carry => (sum.multiplier * top + carry) % sum.base == answer)
+  if sum.top is none or sum.answer is none { return none }
+  sum.any_carry().find_where(carry => sum.works_with([carry]))
 }
 
 // A column that's open shows the digit that it writes, once that's settled.
