@@ -115,8 +115,10 @@ pub fn Column.needed_carry(self, times: Times) -> Digit? {
         and could_hold(self, times, top, carry))
   }
 
-  carry = (try @answer - times.multiplier * try @top).floor_mod(times.base)
-  if carry < times.multiplier { carry } else { none }
+  top = try @top
+  carry = (try @answer - times.multiplier * top).floor_mod(times.base)
+  if carry >= times.multiplier or (@is_last and carry > 0) { return none }
+  if @works_with(times, top, carry) { carry } else { none }
 }
 
 // The rule for one column as it's taught at school, for some digit and carry.

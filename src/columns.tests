@@ -55,6 +55,8 @@ test "one bad digit in the answer marks only its own column" {
 
 test "the carry that a column needs" {
   needs =
-    columns(triple, partial("44.4"), partial("451.")).map(column => column.needed_carry(triple))
-  expect needs == [some(2), none, none, none]
+    columns(triple, partial("444.4"), partial("4451.")).map(column => column.needed_carry(triple))
+
+  // The first column is like the second, except that it mustn't carry.
+  expect needs == [none, some(2), none, none, none]
 }

@@ -79,20 +79,20 @@ fn why_it_fails(position: Board, row: Size, at: Size, column: Column) -> Text {
   start = position.rows[row].start else panic("an answer is read from a pointer")
   wanted = "the {glyph(answer)} that's read from {words.seat(position.seat_under(at, start))}"
   any_carry = columns.Carry { low: 0, high: if column.is_last { 0 } else { times.multiplier - 1 } }
-  is_wrong = column.mark(times) == :wrong
-  carry = if is_wrong { any_carry } else { column.carry }
+  carry = if column.mark(times) == :wrong { any_carry } else { column.carry }
   top = column.top else {
     spill = if column.is_first { " without spilling" } else { "" }
     return "No digit times {glyph(times.multiplier)}, with a carry of {words.carry_range(carry)},"
       + " ends in {wanted}{spill}."
   }
 
-  match column.needed_carry(times) {
-    some(needed) if not is_wrong =>
-      "To end in {wanted}, {glyph(times.multiplier)} × {glyph(top)} needs a carry of"
-        + " {glyph(needed)}. The tiles to its right give {words.carry_range(carry)}."
-    some(_) if column.is_first => "This column can end in {wanted} only by spilling."
-    else => "{words.column_sum(times, top, carry)} can't end in {wanted}."
+  if column.needed_carry(times) is some(needed) {
+    "To end in {wanted}, {glyph(times.multiplier)} × {glyph(top)} needs a carry of"
+      + " {glyph(needed)}. The tiles to its right give {words.carry_range(carry)}."
+  } else if (Column { ..column, is_first: false }).needed_carry(times) is not none {
+    "This column can end in {wanted} only by spilling."
+  } else {
+    "{words.column_sum(times, top, carry)} can't end in {wanted}."
   }
 }
 
