@@ -91,3 +91,12 @@ fn expect_fair(found: Board?, base: PlayableBase, length: Length) {
   expect steps.size - (puzzle.size() + puzzle.rows.size - clues.size + 1) <= 12
   expect helpers.multiplies_out(steps[steps.size - 1].after)
 }
+
+test "a set of tiles isn't passed over because one choice of its multipliers was unfair" {
+  var finder = Finder.new(0), seen = Set<List<Digit>>()
+  for _ in 0..4 {
+    seen.add(finder.find(9, :long)?.tiles else panic("none was found"))
+  }
+
+  expect seen.size == 4
+}
