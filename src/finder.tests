@@ -24,6 +24,25 @@ test "tiles aren't dealt again while there are new ones" {
   expect seen == Set.of(["124578", "023679", "134568"].map(tiles => Text(tiles)))
 }
 
+// The sets of tiles that a run deals before it first repeats one.
+fn sets_before_a_repeat(base: PlayableBase, length: Length, seed: Int) -> Set<List<Digit>> {
+  var finder = Finder.new(seed), seen = Set<List<Digit>>()
+  while finder.find(base, length) is some(puzzle) {
+    if not seen.add(puzzle.tiles) { break }
+  }
+
+  seen
+}
+
+// If one run deals a set of tiles, a fair puzzle has it, so no other run may repeat without it.
+test "in every kind, each run deals all the same sets of tiles before it repeats one" {
+  set_time_limit(120s)
+  base = each(6..=16)
+  length = each(Length.all)
+  first = sets_before_a_repeat(base, length, seed: 0)
+  for seed in 1..3 { expect sets_before_a_repeat(base, length, seed) == first }
+}
+
 test "a seed always gives the same puzzle" {
   var one = Finder.new(7), other = Finder.new(7)
   expect one.find(12, :medium) == other.find(12, :medium)
