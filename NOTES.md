@@ -20,6 +20,7 @@
 
 ## Other rules that a player would notice
 - The tray has exactly one tile for each seat, and is never all zeros.
+- A puzzle has three or four multipliers, or two if its ring has no more.
 - N is always read from seat 1. Turning the ring moves the tiles and leaves the pointers.
 - A ring that's too hard to reason out unaided has one pointer bolted in place. Long and epic rings
   always do. No tile is ever given.

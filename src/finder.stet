@@ -28,25 +28,58 @@ const max_multipliers = 4
 // How many steps of a lesson may go to guesses that fail.
 const max_wasted_steps = 12
 
-// `dealt` counts how often each set of tiles has been given out.
-pub type Finder { rng: random.Rng, dealt: Map<(Base, List<Digit>), Int> = Map() }
+// A puzzle that may not be fair. Its best clue is bolted, in case it's too hard without.
+data Draft { tiles: List<Digit>, rows: List<Row> }
+
+// `dealt` counts how often each set of tiles has been given out. `unfair` saves trying a draft
+// twice, since some rings have hundreds and none is fair.
+pub type Finder {
+  rng: random.Rng,
+  dealt: Map<(Base, List<Digit>), Int> = Map(),
+  unfair: Set<Draft> = Set(),
+}
 
 pub fn Finder.new(seed: Int) -> Finder { Finder { rng: random.new(seed) } }
 
-// Returns an empty board, preferring tiles that haven't been dealt yet.
+// Returns an empty board, with tiles that have been dealt as seldom as any fair puzzle's.
 pub fn Finder.find(edit self, base: PlayableBase, length: Length) -> Board? {
   claim if result is some(puzzle) { board.is_solvable(puzzle) and puzzle.base == base }
 
   var candidates = rings(base, length)
   @rng.shuffle(edit candidates)
-  candidates.sort_by_int(ring => @dealt.get((base, ring.digits.sorted())) else 0)
-  for ring in candidates {
-    puzzle = puzzle_from(ring, base, length, edit @rng) else continue
-    @dealt.increment((base, puzzle.tiles))
-    return puzzle
+  candidates.sort_by_int(ring => @times_dealt(ring, base))
+  for equals in candidates.chunks_by(ring => @times_dealt(ring, base)) {
+    for ring in equals {
+      draft = draft_of(ring, base, random_choice(ring, base, edit @rng))
+      if @deal(draft, base, length) is some(puzzle) { return puzzle }
+    }
+
+    // That seldom fails, but before giving up on these tiles, try all their other multipliers.
+    for ring in equals {
+      for chosen in every_choice(ring, base) {
+        if @deal(draft_of(ring, base, chosen), base, length) is some(puzzle) { return puzzle }
+      }
+    }
   }
 
   none
+}
+
+fn Finder.times_dealt(self, ring: Cycle, base: Base) -> Int {
+  @dealt.get((base, ring.digits.sorted())) else 0
+}
+
+fn Finder.deal(edit self, draft: Draft, base: Base, length: Length) -> Board? {
+  claim if result is some(puzzle) { board.is_solvable(puzzle) and puzzle.base == base }
+
+  if @unfair.has(draft) { return none }
+  puzzle = fair_puzzle(draft, base, length) else {
+    @unfair.add(draft)
+    return none
+  }
+
+  @dealt.increment((base, puzzle.tiles))
+  puzzle
 }
 
 // The fewest and the most seats among the rings of this kind.
@@ -81,24 +114,51 @@ fn multipliers(ring: Cycle, base: Base) -> List<Digit> {
   List.filled_by(base - 2, at => Digit(at + 2)).filter(digit => ring.start_of(digit) is not none)
 }
 
-fn puzzle_from(ring: Cycle, base: Base, length: Length, edit rng: random.Rng) -> Board? {
-  // The multiplier whose pointer is nearest the end is always in, since it makes the best clue.
+// The multiplier whose pointer is nearest the end is in every puzzle, since it makes the best clue.
+fn best_clue(ring: Cycle, usable: [Digit]) -> Digit {
+  usable.max_by(multiplier => ring.start_of(multiplier) else 0) else panic("a ring has multipliers")
+}
+
+fn random_choice(ring: Cycle, base: Base, edit rng: random.Rng) -> List<Digit> {
   var chosen = multipliers(ring, base)
-  clue = try chosen.max_by(multiplier => ring.start_of(multiplier) else 0)
+  clue = best_clue(ring, chosen)
   rng.shuffle(edit chosen)
   chosen.sort_by(multiplier => multiplier != clue)
   chosen.truncate(max_multipliers - rng.below(2))
-  chosen.sort()
+  chosen
+}
 
-  rows = chosen.map(multiplier => Row { times: Times { base, multiplier } })
-  free = Board.new(base, ring.digits, rows)
+// All that `random_choice` could return.
+fn every_choice(ring: Cycle, base: Base) -> List<List<Digit>> {
+  usable = multipliers(ring, base)
+  clue = best_clue(ring, usable)
+  var choices: List<List<Digit>> = [[clue]]
+  for multiplier in usable.filter(other => other != clue) {
+    with_room = choices.filter(chosen => chosen.size < max_multipliers)
+    choices.append(with_room.map(chosen => chosen + [multiplier]))
+  }
+
+  choices.filter(chosen => chosen.size >= min(usable.size, max_multipliers - 1))
+}
+
+fn draft_of(ring: Cycle, base: Base, chosen: [Digit]) -> Draft {
+  clue = best_clue(ring, chosen)
+  rows = chosen.sorted().map(multiplier => {
+    times = Times { base, multiplier }
+    if multiplier != clue { return Row { times } }
+    Row { times, start: ring.start_of(clue), is_bolted: true }
+  })
+
+  Draft { tiles: ring.digits.sorted(), rows }
+}
+
+fn fair_puzzle(draft: Draft, base: Base, length: Length) -> Board? {
+  claim if result is some(puzzle) { board.is_solvable(puzzle) and puzzle.base == base }
+
+  free = Board.new(base, draft.tiles, draft.rows.map(row => Row { times: row.times }))
   if not length.is_chained and is_teachable(free) { return free }
 
-  bolted = Board.new(base, ring.digits, rows.map(row => {
-    if row.times.multiplier != clue { return row }
-    Row { ..row, start: ring.start_of(clue), is_bolted: true }
-  }))
-
+  bolted = Board.new(base, draft.tiles, draft.rows)
   if is_teachable(bolted) { bolted } else { none }
 }
 

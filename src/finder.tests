@@ -119,3 +119,15 @@ test "a set of tiles isn't passed over because one choice of its multipliers was
 
   expect seen.size == 4
 }
+
+test "every choice of multipliers that can be drawn is among those that are tried in turn" (
+  seed: Int,
+  base: PlayableBase,
+  length: Length,
+) {
+  var rng = random.new(seed)
+  for ring in rings(base, length) {
+    drawn = random_choice(ring, base, edit rng).sorted()
+    expect every_choice(ring, base).count(chosen => chosen.sorted() == drawn) == 1
+  }
+}
