@@ -71,7 +71,8 @@ fn follow(start: Board, supposed: [Move], max_steps: Int?, edit steps: List<Step
 
     invariant if max_steps is none and are_sound(old steps, start) { are_sound(steps, start) }
 
-    if max_steps is some(limit) and steps.size >= limit { return false }
+    // Each gap takes a step, and saying that it's solved takes one more.
+    if max_steps is some(limit) and steps.size + reasoning.gaps(current) >= limit { return false }
     point: Point = match reasoning.deduce(current) {
       :solved => :solved
       :broken(objection) => :broken(objection)

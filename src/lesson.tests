@@ -129,3 +129,10 @@ test "a step lists every guess that it rests on" {
     expect goals.all(goal => distance(guessed, goal) > 0 or distance(step.after, goal) == 0)
   }
 }
+
+test "a limit on a lesson's steps lets through just the lessons that fit" {
+  base = each(6..=16)
+  dealt = helpers.deal(base, each(Length.short, Length.medium, Length.long), seed: base) else return
+  size = teach(dealt.empty).size
+  expect is_solved_within(dealt.empty, size) and not is_solved_within(dealt.empty, size - 1)
+}

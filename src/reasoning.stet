@@ -38,6 +38,11 @@ pub fn after(take position: Board, move: Move) -> Board {
   position
 }
 
+// How many tiles and pointers are still to be placed.
+pub fn gaps(position: Board) -> Int {
+  position.seats.count(seat => seat is none) + position.rows.count(row => row.start is none)
+}
+
 pub fn deduce(position: Board) -> Deduction {
   claim (result is :solved) == position.is_solved()
   claim is_sound(position, result)
@@ -280,11 +285,6 @@ pub spec fn is_sound(position: Board, deduction: Deduction) -> Bool {
 spec fn is_finished(position: Board) -> Bool {
   (every seat in position.seats { seat is not none })
     and every row in position.rows { row.start is not none }
-}
-
-// How many tiles and pointers are still to be placed.
-pub spec fn gaps(position: Board) -> Int {
-  position.seats.count(seat => seat is none) + position.rows.count(row => row.start is none)
 }
 
 spec fn is_unsettled(position: Board, question: Question) -> Bool {
