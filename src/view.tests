@@ -214,3 +214,20 @@ test "the longest ring scrolls truly past every seat" {
     _ = state.press(:right)
   }
 }
+
+// What's shown once the window is large again, if `unseen` was typed while it was too small.
+fn screen_after_shrinking(keys: Str, unseen: Str, size: (Int, Int)) -> Text {
+  var state = app_with(sevenths()), session = ui.Session.new((80, 24)), shown = ""
+  for (window, typed) in [((80, 24), keys), (size, unseen), ((80, 24), "")] {
+    session.resize(window)
+    session.send_keys(typed)
+    shown =
+      session.render((edit provider) => with ui.View = edit provider { show(edit state) }).text()
+  }
+
+  shown
+}
+
+test "the puzzle isn't thrown away behind the request for a larger window" {
+  expect screen_after_shrinking("142", unseen: "n\r", size: (60, 20)) == screen_after("142")
+}
