@@ -128,13 +128,17 @@ test "the lights run only around a solved ring" {
   expect (before.runs() != after.runs()) == state.game.board.is_solved()
 }
 
-test "no run of keys breaks the screen, and the teacher can always finish" (choices: List<u8>) {
+fn key_for(choice: u8) -> Text {
   keys = [
     "0", "1", "2", "3", "4", "5", "f", " ", "\r", "\t", "x", "u", "r", ">", "t", "t", "n", "?",
   ].map(key => Text(key)) + [up, down, left, right, end, escape].map(key => Text(key))
+  keys[choice % keys.size]
+}
+
+test "no run of keys breaks the screen, and the teacher can always finish" (choices: List<u8>) {
   var state = app_with(puzzle(6, "0313452421", [2, 3, 5])), session = ui.Session.new((80, 24))
   for choice in choices.first_items(40) {
-    session.send_keys(keys[choice % keys.size])
+    session.send_keys(key_for(choice))
     frame = session.render((edit provider) => with ui.View = edit provider { show(edit state) })
 
     // Every screen ends with its keys.
@@ -230,4 +234,20 @@ fn screen_after_shrinking(keys: Str, unseen: Str, size: (Int, Int)) -> Text {
 
 test "the puzzle isn't thrown away behind the request for a larger window" {
   expect screen_after_shrinking("142", unseen: "n\r", size: (60, 20)) == screen_after("142")
+}
+
+test "on any screen, nothing that's typed into a window too small for it has any effect" (
+  choices: List<u8>,
+) {
+  keys = each("14", "14t", "14n", "14?")
+  unseen = choices.first_items(10).map(choice => key_for(choice)).join("")
+  size = each((79, 24), (80, 23))
+  expect screen_after_shrinking(keys, unseen, size) == screen_after(keys)
+}
+
+test "q quits at any size" {
+  var state = app_with(sevenths()), session = ui.Session.new(each((80, 24), (40, 10), (1, 1)))
+  session.send_keys(each("q", "Q"))
+  _ = session.render((edit provider) => with ui.View = edit provider { show(edit state) })
+  expect session.has_quit()
 }
