@@ -30,4 +30,5 @@
   that it can.
 - Arithmetic is written in the puzzle's base. Seat numbers, counts and fractions are decimal.
 - After a tile is placed, the cursor carries on the way it was last moved.
+- While the window is too small to show the puzzle, keys do nothing but quit.
 - Nothing is saved. Quitting, or finding a new ring, drops the puzzle without asking.

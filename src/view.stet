@@ -33,16 +33,17 @@ const menu_keys = [("←→", "length"), ("↑↓", "base"), ("Enter", "find a r
 
 // This runs again after every key or timer, so it changes the state only inside a handler.
 pub fn show(edit state: App) {
-  ui.intercept_keys(event => {
-    :key(key, :plain) = event else return false
-    lower: Key = if key is :char(letter) { :char(letter.lower_ascii()) } else { key }
-    if lower != :char('q') { return state.press(lower) }
-    ui.quit()
-    true
-  })
-
   ui.with_size((columns, rows) => {
-    if columns < min_columns or rows < min_rows {
+    has_room = columns >= min_columns and rows >= min_rows
+    ui.intercept_keys(event => {
+      :key(key, :plain) = event else return false
+      lower: Key = if key is :char(letter) { :char(letter.lower_ascii()) } else { key }
+      if lower != :char('q') { return has_room and state.press(lower) }
+      ui.quit()
+      true
+    })
+
+    if not has_room {
       return ui.text("Please enlarge this window to {min_columns}×{min_rows}, or press q to quit.")
     }
 
