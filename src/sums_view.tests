@@ -56,3 +56,10 @@ test "a first column isn't said to need a carry that would make it spill" {
   expect shown[4].starts_with(" from 3    ✗")
   expect shown[2].starts_with(" carry      ")
 }
+
+test "seat numbers of three digits don't run together in a wide window" {
+  position = puzzle(10, "0123456789".repeat(11), [2])
+  var frame = Frame.new((340, height))
+  draw(edit frame, Scene { board: position, seat: 0, row: 0 })
+  expect frame.text().lines()[0].words().has("100")
+}
