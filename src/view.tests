@@ -195,6 +195,18 @@ test "a ring of any size is drawn truly from every seat, with its leading zeros"
   }
 }
 
+test "every kind of ring is drawn truly at each width where its columns spread out" {
+  set_time_limit(120s)
+  base = each(6..=16)
+  dealt = helpers.deal(base, each(Length.all), seed: 1) else return
+  var state = app_with(dealt.goals[0])
+  _ = state.press(:end)
+
+  // The ring and the labels take 44 columns, and each seat takes two or three.
+  columns = 44 + each(2, 3) * dealt.empty.size() - each(0, 1)
+  expect_drawn_truly(edit state, max(columns, 80))
+}
+
 test "the two pointers at the bottom of a ring of 17 don't overlap" {
   position = helpers.laid(puzzle(10, "01234567890123456", [2, 3]), "", [8, 9])
   expect screen_after("", position).contains("↓×3 ×2↓")
