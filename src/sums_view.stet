@@ -45,11 +45,13 @@ fn Window.cell_of(self, column: Size) -> Int { label_width + (column - @first + 
 fn draw_number(edit frame: Frame, shown: Scene, window: Window) {
   frame.put(1, 0, "seat", scene.faint)
   frame.put(1, 1, "N", Style { bold: true })
+
+  // Narrow columns have no room to be numbered one by one.
+  has_room = "{window.end}".size < window.pitch
   for seat in window.first..window.end {
-    // Narrow columns have no room to be numbered one by one.
     is_current = seat == shown.seat
     is_landmark = (seat == 0 or seat % 5 == 4) and (seat - shown.seat).abs() > 1
-    if window.pitch == 3 or is_current or is_landmark {
+    if has_room or is_current or is_landmark {
       label = "{seat + 1}"
       style = if is_current { Style { bold: true } } else { scene.faint }
       frame.put(window.cell_of(seat) + 1 - label.size, 0, label, style)
