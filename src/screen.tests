@@ -6,6 +6,7 @@ import ./board { Board }
 import ./helpers
 import ./model { Sum, symbol }
 import ./reading
+import ./scene
 
 data Cell { letter: Text, style: Style }
 
@@ -104,6 +105,8 @@ fn expect_ring(lines: [List<Cell>], position: Board, cursor: Int) {
   for at, number in numbers { expect nearest(tiles, to: number) == at }
   var labels = List.filled(seats.size, Text(""))
   for pointer in pointers {
+    expect_aimed(pointer, tiles[nearest(tiles, to: pointer)])
+    expect_colored_as_its_product(pointer, position)
     labels[nearest(tiles, to: pointer)].add(
       pointer.text.char_list()
         .filter(letter => letter is not '←'..='↙')
@@ -121,6 +124,22 @@ fn expect_ring(lines: [List<Cell>], position: Board, cursor: Int) {
   )
   if size > 18 { expected.append(["···", "+{size - 17}"]) }
   expect notes == expected
+}
+
+// There are eight arrows, so the best is within a sixteenth of a turn, give or take a cell.
+fn expect_aimed(pointer: Word, tile: Word) {
+  for eighths, arrow in ["↑", "↗", "→", "↘", "↓", "↙", "←", "↖"] {
+    if not pointer.text.contains(arrow) { continue }
+    gap = (F64(eighths) / 8.0 - tile.turn()).abs()
+    expect gap < 0.08 or gap > 0.92
+  }
+}
+
+fn expect_colored_as_its_product(pointer: Word, position: Board) {
+  for at, row in position.rows {
+    is_its_own = pointer.text.contains("×{symbol(row.times.multiplier)}")
+    expect (pointer.style.color == scene.row_style(at).color) == is_its_own
+  }
 }
 
 // Where pointers share a seat, one of them is shown, with a plus sign.
@@ -199,6 +218,7 @@ fn expect_product(lines: [List<Cell>], shown: Columns, position: Board, row: Int
 
     expect lines[0][cell].style.dim == (sum.carries.size > 1 and needed_carry(sum) is not none)
     expect lines[1][cell].style.reverse == (sum.answer_seat == shown.cursor)
+    expect sum.answer is none or lines[1][cell].style.color == scene.row_style(row).color
     expected[1][cell] = face(sum.answer)
     expected[2][cell] = mark_or_digit(sum)
   }
