@@ -97,7 +97,12 @@ pub fn Game.turn(edit self, direction: Direction) {
   @adopt(next)
 }
 
-pub fn Game.clear(edit self) { @adopt(@board.cleared()) }
+pub fn Game.clear(edit self) {
+  claim every seat in @board.seats { seat is none }
+  claim every row in @board.rows { row.is_bolted or row.start is none }
+
+  @adopt(@board.cleared())
+}
 
 // Moves to another position of the same puzzle, as one step that can be undone.
 pub fn Game.adopt(edit self, take next: Board) {
