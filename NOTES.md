@@ -7,6 +7,10 @@
   getting has a different mark, which blames the carry.
 - **Which bases and multipliers?** The spec names none. A multiplier is one digit of the base, from
   2 up, so each product is a short multiplication with one row of carries.
+- **Should one slip cost a half-finished ring?** q quits at once, even from a lesson or the help,
+  and undo doesn't reach back past a new ring. On 148 seats that can lose a long sitting. The
+  program could ask first, or save the puzzle.
+- **Should a ring be pasted in?** The spec says single keys, so a paste is ignored, with no message.
 
 ## Rules that must always hold
 1. Every valid ring is accepted, whether or not it's the one the program had in mind, and no other
@@ -28,6 +32,7 @@
 - Within a run, a set of tiles isn't dealt again while a fair puzzle of that kind has a new one.
 - From a dead end, the teacher says so, shows why, and takes back the fewest tiles and pointers
   that it can.
+- The menu's seat counts are bounds, so a kind may never deal its largest size.
 - Arithmetic is written in the puzzle's base. Seat numbers, counts and fractions are decimal.
 - After a tile is placed, the cursor carries on the way it was last moved.
 - While the window is too small to show the puzzle, keys do nothing but quit.

@@ -39,7 +39,8 @@ terminal of at least 80×24.
 | ?, q | Help, and quit |
 
 A column is marked ✓ if it works, ✗ if no carry could make it work, and ≠ if it would work with
-some other carry than the one it's getting.
+some other carry than the one it's getting. When a long ring's columns don't all fit, ! at the edge
+means that one out of sight has ✗, and ≠ that the worst has ≠.
 
 ## What's proved
 - A board counts as solved exactly when the ring is full, every pointer is placed, and each
@@ -51,6 +52,7 @@ some other carry than the one it's getting.
 - A column gets ✓ exactly when it has both its digits, its carry is settled, and it works. It then
   works however N's empty seats are filled. Once a column has both its digits, and N has all those to
   its right, it always has a mark: ✓ if it works with the true carry, and otherwise ≠ or ✗.
+- The carry that a column is said to need is the one carry that would make it work.
 - While your tiles and a product's pointer are part of a valid ring, none of that product's columns
   gets ✗ or ≠.
 - The ring never has more tiles of a digit than the set does, and the tray's count is the rest.
@@ -76,7 +78,8 @@ check is only tested.
 ## What's only tested
 - **The finder.** Every ring that it can start from is checked with big integers. On many seeds, it
   deals a puzzle of each kind in the menu, with the right size and bolt, and with a lesson that
-  wastes at most 12 steps.
+  wastes at most 12 steps. In each kind, three runs deal all the same sets of tiles before any
+  repeats.
 - **The shape of a lesson:** that each step follows from the last and lists the guesses that it rests
   on, and that the fewest tiles and pointers are taken back.
 - **The words.** Tests read the teacher's and the commentary's sentences back, and check their sums,
@@ -84,9 +87,10 @@ check is only tested.
   kind of puzzle, and for the commentary, every way to lay out one ring of four seats.
 - **The drawing.** Tests read the screen back, and compare its tiles, pointers, digits, leading
   zeros, carries, marks and tray with that model. They use every kind of puzzle, every ring size from
-  4 to 22, and each scroll position of a ring of 148. Colours aren't checked.
-- **The keys,** and that undo leads back through every position. test/run.py plays the built program
-  on a ring of 148 seats.
+  4 to 22, each width at which the columns spread out, and each scroll position of a ring of 148.
+  Of the colours, only those of marks, pointers and answers are checked.
+- **The keys,** that they do nothing but quit in a window that's too small, and that undo leads back
+  through every position. test/run.py plays the built program on a ring of 148 seats.
 
 ## Where things are
 | In src/ | |
