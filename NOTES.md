@@ -1,12 +1,6 @@
 # Notes
 
 ## Open questions about the spec
-- **What is a "possible carry"?** It could mean any carry that the multiplier can ever produce, or
-  only one that the tiles now on the ring produce. The program takes the first, more cautious,
-  reading for its "wrong" mark. A column that would work with some other carry than the one it's
-  getting has a different mark, which blames the carry.
-- **Which bases and multipliers?** The spec names none. A multiplier is one digit of the base, from
-  2 up, so each product is a short multiplication with one row of carries.
 - **Should one slip cost a half-finished ring?** q quits at once, even from a lesson or the help,
   and undo doesn't reach back past a new ring. On 148 seats that can lose a long sitting. The
   program could ask first, or save the puzzle.
@@ -23,6 +17,9 @@
 6. Leading zeros are shown like any other digit.
 
 ## Other rules that a player would notice
+- A "possible carry" is any that the multiplier can ever produce, whatever tiles are on the ring. A
+  column that only has the wrong carry is marked ≠, and not wrong.
+- The bases are 6 to 16, and a multiplier is one digit of the base, from 2 up.
 - The tray has exactly one tile for each seat, and is never all zeros.
 - A puzzle has three or four multipliers, or two if its ring has no more.
 - N is always read from seat 1. Turning the ring moves the tiles and leaves the pointers.
