@@ -263,3 +263,36 @@ test "q quits at any size" {
   _ = session.render((edit provider) => with ui.View = edit provider { show(edit state) })
   expect session.has_quit()
 }
+
+// A run of the program with `--seed 1`. Each method returns the text that's then on the screen.
+type Sitting { state: App, session: ui.Session }
+
+fn Sitting.new(length: Length = :short) -> Sitting {
+  var dealer = Finder.new(1)
+  first = dealer.find(10, length) else panic("base 10 has every length")
+  state = App.new(first, dealer, Menu { base: 10, length })
+  Sitting { state, session: ui.Session.new((80, 24)) }
+}
+
+fn Sitting.look(edit self) -> Text {
+  @session.render((edit provider) => with ui.View = edit provider { show(edit @state) }).text()
+}
+
+fn Sitting.press(edit self, keys: Str) -> Text {
+  @session.send_keys(keys)
+  @look()
+}
+
+const quit_question = "Quit and lose this ring?"
+const ring_question = "Start a new ring and lose this one?"
+
+test "q asks before it loses a half-finished ring" {
+  var sitting = Sitting.new()
+  shown = sitting.press("07q")
+  expect not sitting.session.has_quit() and shown.contains(quit_question)
+}
+
+test "a new ring asks before it replaces a half-finished one" {
+  var sitting = Sitting.new()
+  expect sitting.press("07n\r").contains(ring_question)
+}
