@@ -296,3 +296,58 @@ test "a new ring asks before it replaces a half-finished one" {
   var sitting = Sitting.new()
   expect sitting.press("07n\r").contains(ring_question)
 }
+
+fn Sitting.resize(edit self, size: (Int, Int)) -> Text {
+  @session.resize(size)
+  @look()
+}
+
+fn pasted(text: Str) -> Text { "\x1b[200~{text}\x1b[201~" }
+
+const page_down = "\x1b[6~"
+const alt_y = "\x1by"
+
+// Anything that a player can do but Ctrl-C. The keys that can lose a ring come up most often.
+type Act = quit | yes | menu | enter | other_key(u8) | odd_input(u8) | resize(Bool)
+
+fn Sitting.act(edit self, act: Act) -> Text {
+  odd: List<Text> = [" ", "Q", page_down, alt_y, "\x19", "\x1b[Z", pasted("y"), pasted("qy")]
+  match act {
+    :quit => @press("q")
+    :yes => @press("y")
+    :menu => @press("n")
+    :enter => @press("\r")
+    :other_key(choice) => @press(key_for(choice))
+    :odd_input(choice) => @press(odd[choice % odd.size])
+    :resize(is_large) => @resize(if is_large { (80, 24) } else { (60, 20) })
+  }
+}
+
+// This goes by the words of NOTES.md, and uses none of the program's own tests of a board.
+fn has_work_to_lose(position: Board) -> Bool {
+  has_tile = position.seats.any(seat => seat is not none)
+  has_pointer = position.rows.any(row => row.start is not none and not row.is_bolted)
+  (has_tile or has_pointer) and not helpers.multiplies_out(position)
+}
+
+test "a half-finished ring is only lost by a y to a question that's on the screen" (
+  acts: List<Act>,
+) {
+  var sitting = Sitting.new()
+  var shown = sitting.press(each("07", " ", "0t{end}", "0n", "0?"))
+  for act in acts.first_items(30) {
+    mine = sitting.state.game.board
+    was_in_menu = sitting.state.mode is :choosing(_, _)
+    asked = replace(edit shown, sitting.act(act))
+
+    now = sitting.state.game.board
+    is_replaced = now.tiles != mine.tiles or (was_in_menu and now != mine)
+    if has_work_to_lose(mine) {
+      expect sitting.session.has_quit() == (act is :yes and asked.contains(quit_question))
+      expect is_replaced == (act is :yes and asked.contains(ring_question))
+    }
+
+    if sitting.session.has_quit() { return }
+    expect has_work_to_lose(now) or not shown.contains("and lose this")
+  }
+}
