@@ -1,9 +1,6 @@
 # Notes
 
 ## Open questions about the spec
-- **Should one slip cost a half-finished ring?** q quits at once, even from a lesson or the help,
-  and undo doesn't reach back past a new ring. On 148 seats that can lose a long sitting. The
-  program could ask first, or save the puzzle.
 - **Should a ring be pasted in?** The spec says single keys, so a paste is ignored, with no message.
 
 ## Rules that must always hold
@@ -15,6 +12,10 @@
 4. Every puzzle that I'm given can be solved.
 5. The teacher never rules out something that would work, and its chain ends in a valid ring.
 6. Leading zeros are shown like any other digit.
+7. Apart from Ctrl-C, no keys make me quit or leave a half-finished ring unless I answer y to a
+   question that's on the screen. My ring is half-finished when it isn't solved, and has a tile, or
+   a pointer that isn't bolted. A board that a lesson is showing doesn't count.
+8. Going back from a question changes nothing, not even which puzzles a seed deals afterwards.
 
 ## Other rules that a player would notice
 - A "possible carry" is any that the multiplier can ever produce, whatever tiles are on the ring. A
@@ -32,5 +33,10 @@
 - The menu's seat counts are bounds, so a kind may never deal its largest size.
 - Arithmetic is written in the puzzle's base. Seat numbers, counts and fractions are decimal.
 - After a tile is placed, the cursor carries on the way it was last moved.
-- While the window is too small to show the puzzle, keys do nothing but quit.
-- Nothing is saved. Quitting, or finding a new ring, drops the puzzle without asking.
+- Nothing asks if the ring is empty or solved, or if the kind that's chosen has no rings.
+- Only y or Y goes ahead at a question. Any other key, even with Ctrl or Alt, just dismisses it, but
+  Ctrl-C still quits, Ctrl-Z still suspends and Ctrl-L still redraws.
+- A message such as "This puzzle has no 5 tile" goes at the next key, even a q that I go back from.
+- While the window is too small to show the puzzle, only q and the answer to its question act. As
+  much of that question is shown as fits. One about a new ring waits until there's room again.
+- Nothing is saved.

@@ -38,6 +38,9 @@ terminal of at least 80×24.
 | n | Find a new ring: short, medium, long or epic, in any base |
 | ?, q | Help, and quit |
 
+If your ring is half-finished, quitting or starting a new one asks first. y goes ahead, and any other
+key goes back. Ctrl-C always quits at once.
+
 A column is marked ✓ if it works, ✗ if no carry could make it work, and ≠ if it would work with
 some other carry than the one it's getting. When a long ring's columns don't all fit, ! at the edge
 means that one out of sight has ✗, and ≠ that the worst has ≠.
@@ -66,9 +69,13 @@ means that one out of sight has ✗, and ≠ that the worst has ≠.
 - From any position of a puzzle that can be solved, the lesson ends, and in a valid ring. If what
   you've placed is part of a valid ring, the lesson ends in one that has all of it. Working out the
   lesson can't panic, unless it runs out of stack.
+- While your ring is half-finished, q asks. No key that the game handles quits or deals another
+  puzzle, except a y to the question about doing that. Any other key takes the question away and
+  changes nothing else: not your board, cursor, undo, lesson step or menu choice, nor what's dealt
+  next. That the question is drawn, and the words stay scrolled as they were, is only tested.
 
-The proofs stop at boards, marks and a lesson's steps. They don't cover which key does what, the
-words, the drawing, or how long anything takes.
+The proofs stop at boards, marks, a lesson's steps and the questions. They don't cover what the other
+keys do, the words, the drawing, or how long anything takes.
 
 ## What's checked as it runs
 A puzzle is dealt only after the teacher has solved it. It's proved that no puzzle reaches the screen
@@ -89,7 +96,7 @@ check is only tested.
   zeros, carries, marks and tray with that model. They use every kind of puzzle, every ring size from
   4 to 22, each width at which the columns spread out, and each scroll position of a ring of 148.
   Of the colours, only those of marks, pointers and answers are checked.
-- **The keys,** that they do nothing but quit in a window that's too small, and that undo leads back
+- **The keys,** that only q and its answer act in a window that's too small, and that undo leads back
   through every position. test/run.py plays the built program on a ring of 148 seats.
 
 ## Where things are

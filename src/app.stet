@@ -1,5 +1,5 @@
 // The state of the whole program, and what each key does to it.
-import extra/tui { Key }
+import extra/tui { Event, Key }
 import ./board { Board }
 import ./digits { Digit }
 import ./finder { Finder }
@@ -9,12 +9,19 @@ import ./walkthrough { Walkthrough }
 
 pub type Mode = playing | learning(Walkthrough) | choosing(Menu, has_failed: Bool) | reading_help
 
-// `kind` is what was last asked for, which is where the menu opens.
+// The ways to leave a ring. Each asks first if the ring is half-finished.
+pub type Departure = quit | new_ring(Menu)
+
+// `kind` is what was last asked for, which is where the menu opens. `questions` has those that wait
+// for an answer, latest last. There can be two, as q still asks while a small window hides the
+// question about a new ring.
 pub type App {
   pub readonly game: Game,
   pub readonly mode: Mode = :playing,
+  pub readonly has_quit: Bool = false,
   dealer: Finder,
   kind: Menu,
+  questions: List<Departure> = [],
 }
   // Whatever keys have been pressed, the puzzle on the screen can be solved.
   claim board.is_solvable(@game.board)
@@ -26,9 +33,79 @@ pub fn App.new(take puzzle: Board, take dealer: Finder, kind: Menu) -> App {
   App { game: Game.new(puzzle), dealer, kind }
 }
 
-// Returns false if the key means nothing here.
+// The question that's on the screen. A window that's too small only shows the one about quitting.
+pub fn App.question(self, has_room: Bool) -> Departure? {
+  latest = try @questions.last()
+  if has_room or latest is :quit { latest } else { none }
+}
+
+// No puzzle has been dealt, or even looked for, between the two.
+spec fn has_same_ring(before: App, after: App) -> Bool {
+  board.is_same_puzzle(before.game.board, after.game.board)
+    and identical(before.dealer, after.dealer)
+}
+
+// The two are the same, but for this one question.
+spec fn is_asking(asking: App, departure: Departure, over: App) -> Bool {
+  asking.questions == over.questions + [departure]
+    and identical(asking, App { ..over, questions: asking.questions })
+}
+
+// Everything that's typed comes through here. Returns false to leave the event to term_ui.
+pub fn App.handle(edit self, event: Event, has_room: Bool) -> Bool {
+  spec asked = (old self).question(has_room)
+  spec is_yes = event is :key(:char('y' | 'Y'), :plain)
+
+  // A half-finished ring is only left by a y to the question on the screen.
+  claim if (old @game.board).is_half_finished() {
+    @has_quit == (old @has_quit or (is_yes and asked is some(:quit)))
+      and (has_same_ring(old self, self) or (is_yes and asked is some(:new_ring(_))))
+  }
+
+  // Any other key takes that question away, and changes nothing else.
+  claim if asked is some(departure) and event is :key(_, _) and not is_yes {
+    is_asking(old self, departure, over: self)
+  }
+
+  // q asks on any screen, in a window of any size.
+  claim if asked is none and event is :key(:char('q' | 'Q'), :plain) {
+    if (old @game.board).is_half_finished() {
+      @question(has_room) is some(:quit)
+    } else {
+      @has_quit
+    }
+  }
+
+  if event is not :key(_, _) { return false }
+  key = plain_key(event)
+  if @question(has_room) is some(departure) {
+    _ = @questions.pop()
+    if key is some(:char('y')) { @leave(departure) }
+
+    // These still interrupt, suspend and redraw. No other key may go on to scroll the words.
+    return event is not :key(:char('c' | 'z' | 'l'), :ctrl)
+  }
+
+  key is some(pressed) and (has_room or pressed is :char('q')) and @press(pressed)
+}
+
+// The key as the game knows it: in lower case, and with no modifier held.
+fn plain_key(event: Event) -> Key? {
+  match event {
+    :key(:char(letter), :plain) => :char(letter.lower_ascii())
+    :key(key, :plain) => key
+    else => none
+  }
+}
+
+// Presses a key on a screen that has no question. Returns false if the key means nothing here.
 pub fn App.press(edit self, key: Key) -> Bool {
   @game.refusal = none
+  if key is :char('q') {
+    @ask_or_leave(:quit)
+    return true
+  }
+
   match copy @mode {
     :playing => @press_in_play(key)
     :learning(place) => @press_in_lesson(key, place)
@@ -95,13 +172,26 @@ fn App.press_in_menu(edit self, key: Key, take kind: Menu) -> Bool {
       kind.move(key)
       @mode = :choosing(kind, has_failed: false)
     }
-    :enter | :char(' ') => match @dealer.find(kind.base, kind.length) {
-      some(puzzle) => (@game, @kind, @mode) = (Game.new(puzzle), kind, :playing)
-      none => @mode = :choosing(kind, has_failed: true)
-    }
+    :enter | :char(' ') => if kind.has_rings() { @ask_or_leave(:new_ring(kind)) }
     :escape => @mode = :playing
     else => return false
   }
 
   true
+}
+
+fn App.ask_or_leave(edit self, departure: Departure) {
+  claim if (old @game.board).is_half_finished() { is_asking(self, departure, over: old self) }
+
+  if @game.board.is_half_finished() { @questions.push(departure) } else { @leave(departure) }
+}
+
+fn App.leave(edit self, departure: Departure) {
+  match departure {
+    :quit => @has_quit = true
+    :new_ring(kind) => match @dealer.find(kind.base, kind.length) {
+      some(puzzle) => (@game, @kind, @mode) = (Game.new(puzzle), kind, :playing)
+      none => @mode = :choosing(kind, has_failed: true)
+    }
+  }
 }

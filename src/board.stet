@@ -170,6 +170,17 @@ pub fn Board.is_solved(self) -> Bool {
   true
 }
 
+// Whether the player has something to lose: a tile or a pointer of their own, on an unsolved ring.
+pub fn Board.is_half_finished(self) -> Bool {
+  claim {
+    has_tile = any seat in @seats { seat is not none }
+    has_pointer = any row in @rows { row.start is not none and not row.is_bolted }
+    result == ((has_tile or has_pointer) and not is_valid(self))
+  }
+
+  self != @cleared() and not @is_solved()
+}
+
 // The ring times the row's multiplier is the ring read from the row's pointer.
 pub spec fn is_true_of(ring: [Digit], row: Row) -> Bool {
   row.start is some(start)

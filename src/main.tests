@@ -10,18 +10,28 @@ with Env = FakeEnv.new(),
   Stdout, Console = FakeStdout.new(),
   Terminal = FakeTerminal.new()
 
-test "q quits, and the terminal is put back" {
+test "q and y quit, and the terminal is put back" {
   // If the q were lost, the program would rightly keep running.
   run_as_written()
-  Stdin.after(1s, "1")
+  Env.arguments = ["--seed", "1"]
+  Stdin.after(1s, "0")
   Stdin.after(2s, "q")
+  Stdin.after(3s, "y")
   expect main() == 0 and Terminal.mode is :normal
-  expect Stdout.out.contains("Carousel")
+  expect Stdout.out.contains("Carousel") and Stdout.out.contains("Quit and lose this ring?")
 }
 
 test "Ctrl-C isn't a success" {
   run_as_written()
   Stdin.after(1s, "\x03")
+  expect main() == 130
+}
+
+test "Ctrl-C quits at once with a half-finished ring, and at either question" {
+  run_as_written()
+  Env.arguments = ["--seed", "1"]
+  Stdin.after(1s, each("0", "0q", "0n\r"))
+  Stdin.after(2s, "\x03")
   expect main() == 130
 }
 

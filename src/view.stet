@@ -1,7 +1,7 @@
 // Lays out the screen: the ring and the sums side by side, then the tray, some words and the keys.
 import extra/term_ui as ui
-import extra/tui { Frame, Key, Run, Style }
-import ./app { App }
+import extra/tui { Frame, Run, Style }
+import ./app { App, Departure }
 import ./board { Board }
 import ./commentary
 import ./digits
@@ -36,14 +36,14 @@ pub fn show(edit state: App) {
   ui.with_size((columns, rows) => {
     has_room = columns >= min_columns and rows >= min_rows
     ui.intercept_keys(event => {
-      :key(key, :plain) = event else return false
-      lower: Key = if key is :char(letter) { :char(letter.lower_ascii()) } else { key }
-      if lower != :char('q') { return has_room and state.press(lower) }
-      ui.quit()
-      true
+      is_taken = state.handle(event, has_room)
+      if state.has_quit { ui.quit() }
+      is_taken
     })
 
+    question = state.question(has_room)
     if not has_room {
+      if question is some(departure) { return show_question(departure) }
       return ui.text("Please enlarge this window to {min_columns}×{min_rows}, or press q to quit.")
     }
 
@@ -56,7 +56,20 @@ pub fn show(edit state: App) {
         show_keys([("Esc", "back"), ("q", "quit")])
       }
     }
+
+    // The screen is still drawn behind the question, so that its words stay scrolled as they were.
+    if question is some(departure) { ui.dialog("question", "", () => show_question(departure)) }
   })
+}
+
+table wording(departure: Departure) -> Str {
+  :quit        => "Quit and lose this ring?"
+  :new_ring(_) => "Start a new ring and lose this one?"
+}
+
+fn show_question(departure: Departure) {
+  ui.text(wording(departure), style: scene.doubtful)
+  ui.text("y means yes. Any other key goes back.")
 }
 
 fn show_game(played: Game) {

@@ -1,5 +1,6 @@
 // A Session runs the view with no terminal.
 import random
+import extra/tui { Key }
 import ./finder { Finder, Length }
 import ./helpers { puzzle }
 import ./lesson
@@ -350,4 +351,94 @@ test "a half-finished ring is only lost by a y to a question that's on the scree
     if sitting.session.has_quit() { return }
     expect has_work_to_lose(now) or not shown.contains("and lose this")
   }
+}
+
+test "any other key only dismisses the question about quitting, and y quits" {
+  var sitting = Sitting.new()
+  one_tile = sitting.press("0")
+  two_tiles = sitting.press("7")
+  expect sitting.press("q").contains("y means yes. Any other key goes back.")
+  expect sitting.press("6") == two_tiles
+  expect sitting.press("qq") == two_tiles
+  expect sitting.press("u{left}") == one_tile and not sitting.session.has_quit()
+  _ = sitting.press(each("qy", "QY"))
+  expect sitting.session.has_quit()
+}
+
+test "going back from a new ring keeps mine, and doesn't change what's dealt next" {
+  var sitting = Sitting.new(), fresh = Sitting.new()
+  mine = sitting.press("07")
+  choices = sitting.press("n")
+  expect sitting.press("\r").contains("y means yes. Any other key goes back.")
+  expect sitting.press("\r") == choices and choices.contains("A new short ring in base 10")
+  expect sitting.press(escape) == mine
+
+  dealt = sitting.press(each("n y", "n\rY"))
+  expect dealt == fresh.press("n\r") and dealt.contains("tray  1   3   4   5   6   8")
+}
+
+test "nothing asks if my own ring is empty or solved" {
+  (length, keys) = each(
+    (Length.short, ""),
+    (Length.short, "0r"),
+    (Length.short, "t "),
+    (Length.short, "t\x1b[F\r"),
+    (Length.long, ""),
+  )
+  var quitting = Sitting.new(length), dealing = Sitting.new(length)
+  _ = quitting.press("{keys}q")
+  expect quitting.session.has_quit()
+
+  _ = dealing.press("{keys}{escape}")
+  expect dealing.press("n{down}\r").contains("seats, in base 11")
+}
+
+test "choosing a kind that has no rings doesn't ask" {
+  var sitting = Sitting.new()
+  before = sitting.press("0n{up.repeat(4)}")
+  expect sitting.press("\r") == before and before.contains("There's no short ring in base 6")
+  expect sitting.press("q").contains(quit_question)
+}
+
+test "on every screen, each key but y goes back to just what was there" {
+  (keys, asking) =
+    each((" ", "q"), ("0t\x1b[F", "q"), ("0?", "q"), ("0n\x1b[B", "q"), ("0n\x1b[B", "\r"))
+  var sitting = Sitting.new()
+  before = sitting.press(keys)
+  unusual: List<Text> = ["q", page_down, alt_y, "\x19", "\x1b[Z", "\x7f", "\x0c"]
+  for answer in unusual + List.filled_by(24, choice => key_for(u8(choice))) {
+    expect sitting.press(asking).contains(if asking == "q" { quit_question } else { ring_question })
+    expect sitting.press(answer) == before and not sitting.session.has_quit()
+  }
+}
+
+test "a question leaves the words scrolled as they were, and they still scroll afterwards" {
+  var sitting = Sitting.new(:long)
+  top = sitting.press("1t")
+  scrolled = sitting.press(down)
+  expect scrolled != top and sitting.press("q").contains(quit_question)
+  expect sitting.press(up) == scrolled
+  expect sitting.press(up) == top
+}
+
+test "in a window that's too small, q asks, and can be answered" {
+  var sitting = Sitting.new()
+  _ = sitting.press("0")
+  request = sitting.resize(each((60, 20), (24, 3)))
+  expect sitting.press("q").contains(quit_question)
+  expect sitting.press("n") == request and request.contains("Please enlarge this")
+  _ = sitting.press("qy")
+  expect sitting.session.has_quit()
+}
+
+test "the question about a new ring waits, unanswered, while the window is too small" {
+  var sitting = Sitting.new()
+  mine = sitting.press("0")
+  asked = sitting.press("n\r")
+  request = sitting.resize((60, 20))
+  expect request.contains("Please enlarge this window")
+  expect sitting.press(each("y", "n", "qn", "qny")) == request
+  expect sitting.resize((80, 24)) == asked
+  _ = sitting.press(escape)
+  expect sitting.press(escape) == mine
 }

@@ -2,7 +2,7 @@
 """Plays the built program, $PROGRAM, on a pseudo-terminal, up to its longest ring.
 
 It gets a ring from the teacher and checks it with Python's integers. Then it clears the board and
-types that ring in by hand.
+types that ring in by hand, going back from both questions on the way.
 """
 import fcntl
 import os
@@ -64,7 +64,10 @@ def play(base, length, seed, seats):
         # A bolted pointer refuses to move, and is where it should be already.
         press("r", until="An empty ring")
         pointers = "".join(f"{HOME}{RIGHT * start} {DOWN}" for start in starts)
-        press(ring + pointers, until="Solved!")
+        press(ring + "q", until="Quit and lose this ring?")
+        press("qn\r", until="Start a new ring and lose this one?")
+        press("n\x1b", until="q quit")
+        press(pointers, until="Solved!")
 
         os.write(keyboard, b"q")
         try:
