@@ -442,3 +442,12 @@ test "the question about a new ring waits, unanswered, while the window is too s
   _ = sitting.press(escape)
   expect sitting.press(escape) == mine
 }
+
+const ctrl_h = "\x08"
+
+test "Ctrl-H lifts a tile, and steps back in a lesson" {
+  var playing = Sitting.new(), learning = Sitting.new()
+  expect playing.press("07{left}{ctrl_h}").contains("tray  ·   2   3   6   7   9")
+  expect playing.state.game.board.seats == helpers.partial("0.....")
+  expect learning.press("t{right}{ctrl_h}").contains("step 1 of")
+}
