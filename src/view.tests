@@ -451,3 +451,13 @@ test "Ctrl-H lifts a tile, and steps back in a lesson" {
   expect playing.state.game.board.seats == helpers.partial("0.....")
   expect learning.press("t{right}{ctrl_h}").contains("step 1 of")
 }
+
+test "on every screen, Ctrl-H does just what Backspace does" (acts: List<Act>) {
+  keys = each("07{left}", "0t{end}", "0n", "0?", "0q", "0n\r")
+  var one = Sitting.new(), other = Sitting.new()
+  expect one.press("{keys}{ctrl_h}") == other.press("{keys}\x7f")
+  for act in acts.first_items(10) {
+    expect one.act(act) == other.act(act)
+    expect one.press(ctrl_h) == other.press("\x7f")
+  }
+}
