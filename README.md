@@ -30,7 +30,8 @@ terminal of at least 80×24.
 | Key | What it does |
 |-|-|
 | ← → Home End | Move around the ring |
-| 0-9, a-f | Place a tile. Backspace lifts it |
+| 0-9, a-f | Place a tile |
+| Backspace, Delete, x | Lift a tile. Ctrl-H is Backspace on every screen |
 | ↑ ↓, Space | Choose a product, and place or lift its pointer |
 | < > | Turn all the tiles by one seat |
 | t | Teach the chain of reasoning from where you are, a step at a time. Enter keeps the board that's shown, and Esc goes back to yours |

@@ -94,6 +94,7 @@ fn plain_key(event: Event) -> Key? {
   match event {
     :key(:char(letter), :plain) => :char(letter.lower_ascii())
     :key(key, :plain) => key
+    :key(:char('h'), :ctrl) => :backspace  // That's how some terminals send it.
     else => none
   }
 }

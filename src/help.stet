@@ -28,10 +28,11 @@ const keys = [
   ("t", "teach me, from where I am"),
   ("Backspace", "lift a tile"),
   ("u", "undo"),
-  ("< >", "turn all the tiles"),
+  ("Delete x", "also lift a tile"),
   ("r", "clear the ring"),
-  ("PgUp PgDn", "scroll the words"),
+  ("< >", "turn all the tiles"),
   ("n", "find a new ring"),
+  ("PgUp PgDn", "scroll the words"),
 ]
 
 pub fn draw(edit frame: Frame) {

@@ -461,3 +461,9 @@ test "on every screen, Ctrl-H does just what Backspace does" (acts: List<Act>) {
     expect one.press(ctrl_h) == other.press("\x7f")
   }
 }
+
+test "the help names every key that lifts a tile, and still fits" {
+  shown = screen_after("?")
+  expect shown.contains("Backspace  lift a tile") and shown.contains("Delete x   also lift a tile")
+  expect shown.contains("scroll the words") and shown.contains("the way you last moved it.")
+}
