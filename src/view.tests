@@ -467,3 +467,9 @@ test "the help names every key that lifts a tile, and still fits" {
   expect shown.contains("Backspace  lift a tile") and shown.contains("Delete x   also lift a tile")
   expect shown.contains("scroll the words") and shown.contains("the way you last moved it.")
 }
+
+test "the menu offers only the sizes that are dealt" {
+  shown = screen_after("n{down.repeat(3)}{right}{right}")
+  expect shown.contains("[20–21 seats]") and shown.contains("A new long ring in base 13")
+  expect shown.contains("base 10    6 seats         15–18 seats     22–28 seats     42–58 seats")
+}
