@@ -43,6 +43,16 @@ test "in every kind, each run deals all the same sets of tiles before it repeats
   for seed in 1..3 { expect sets_before_a_repeat(base, length, seed) == first }
 }
 
+// A run has dealt every size that it ever will by the time that it repeats a set of tiles.
+test "in every kind, the range of seats is from the fewest that are dealt to the most" {
+  set_time_limit(120s)
+  base = each(6..=16)
+  length = each(Length.all)
+  sizes = sets_before_a_repeat(base, length, seed: 3).map(tiles => tiles.size).sorted()
+  dealt: (Int, Int)? = if sizes.is_empty() { none } else { (sizes[0], sizes[sizes.size - 1]) }
+  expect seat_range(base, length) == dealt
+}
+
 test "a seed always gives the same puzzle" {
   var one = Finder.new(7), other = Finder.new(7)
   expect one.find(12, :medium) == other.find(12, :medium)
