@@ -30,7 +30,7 @@
 - Within a run, a set of tiles isn't dealt again while a fair puzzle of that kind has a new one.
 - From a dead end, the teacher says so, shows why, and takes back the fewest tiles and pointers
   that it can.
-- The menu's seat counts are bounds, so a kind may never deal its largest size.
+- Both ends of each range of seats in the menu are sizes that really get dealt.
 - Arithmetic is written in the puzzle's base. Seat numbers, counts and fractions are decimal.
 - After a tile is placed, the cursor carries on the way it was last moved.
 - Nothing asks if the ring is empty or solved, or if the kind that's chosen has no rings.

@@ -87,7 +87,7 @@ check is only tested.
 - **The finder.** Every ring that it can start from is checked with big integers. On many seeds, it
   deals a puzzle of each kind in the menu, with the right size and bolt, and with a lesson that
   wastes at most 12 steps. In each kind, three runs deal all the same sets of tiles before any
-  repeats.
+  repeats. The menu's ranges of seats run from the fewest that a run deals to the most.
 - **The shape of a lesson:** that each step follows from the last and lists the guesses that it rests
   on, and that the fewest tiles and pointers are taken back.
 - **The words.** Tests read the teacher's and the commentary's sentences back, and check their sums,

@@ -82,10 +82,25 @@ fn Finder.deal(edit self, draft: Draft, base: Base, length: Length) -> Board? {
   puzzle
 }
 
-// The fewest and the most seats among the rings of this kind.
+// The fewest and the most seats among the puzzles of this kind that are dealt.
 pub fn seat_range(base: PlayableBase, length: Length) -> (Int, Int)? {
-  sizes = rings(base, length).map(ring => ring.digits.size)
-  (try sizes.min(), try sizes.max())
+  seat_ranges(base)[Int(length)]
+}
+
+// Some sizes of ring make no fair puzzle. Finding out which is too slow for the start of a run, and
+// takes more steps than a constant may, so the answers are written out and a test checks them.
+table seat_ranges(base: PlayableBase) -> [(Int, Int)?; 4] {
+  6  => [none, (9, 16), none, none]
+  7  => [(4, 4), (10, 16), (40, 40), none]
+  8  => [(4, 5), (8, 14), (20, 23), none]
+  9  => [(5, 5), (8, 15), (26, 35), none]
+  10 => [(6, 6), (15, 18), (22, 28), (42, 58)]
+  11 => [(4, 6), (8, 18), (21, 28), (108, 108)]
+  12 => [(4, 6), (9, 16), (23, 35), (41, 65)]
+  13 => [(4, 4), (8, 18), (20, 21), (60, 70)]
+  14 => [(5, 6), (8, 18), (22, 22), (45, 96)]
+  15 => [(5, 5), (8, 18), (28, 40), (88, 148)]
+  16 => [(5, 7), (9, 15), (23, 39), (95, 119)]
 }
 
 // A chained ring's denominator divides multiplier × base - 1, so it's below the base squared. Rings

@@ -5,21 +5,7 @@ import ./scene
 
 pub data Menu { base: PlayableBase, length: Length }
 
-// The fewest and the most seats for each base and length, which are worked out at build time.
-const seat_ranges = all_seat_ranges()
-
-fn all_seat_ranges() -> Map<(Int, Length), (Int, Int)> {
-  var ranges = Map<(Int, Length), (Int, Int)>()
-  for base in finder.lowest_base..=finder.highest_base {
-    for length in Length.all {
-      if finder.seat_range(base, length) is some(range) { ranges[(base, length)] = range }
-    }
-  }
-
-  ranges
-}
-
-pub fn Menu.has_rings(self) -> Bool { seat_ranges.has((@base, @length)) }
+pub fn Menu.has_rings(self) -> Bool { finder.seat_range(@base, @length) is not none }
 
 // An arrow at the edge of the grid does nothing.
 pub fn Menu.move(edit self, key: Key) {
@@ -42,7 +28,7 @@ pub fn Menu.draw(self, edit frame: Frame) {
     line = 3 + base - finder.lowest_base
     frame.put(3, line, "base {base}", Style { bold: base == @base })
     for length in Length.all {
-      label = match seat_ranges.get((base, length)) {
+      label = match finder.seat_range(base, length) {
         some((fewest, most)) if fewest == most => "{most} seats"
         some((fewest, most)) => "{fewest}–{most} seats"
         none => "·"
