@@ -473,3 +473,14 @@ test "the menu offers only the sizes that are dealt" {
   expect shown.contains("[20–21 seats]") and shown.contains("A new long ring in base 13")
   expect shown.contains("base 10    6 seats         15–18 seats     22–28 seats     42–58 seats")
 }
+
+const paste_message = "Pasting isn't supported. Type the tiles one at a time"
+
+test "a paste places nothing, and says so until the next key" {
+  var sitting = Sitting.new()
+  shown = sitting.press(pasted("076923"))
+  expect shown.contains(paste_message) and shown.count("○") == 6
+  expect not sitting.press("0").contains(paste_message)
+  expect sitting.state.game.board.seats == helpers.partial("0.....")
+  expect sitting.press("q{pasted("y")}").contains(quit_question) and not sitting.session.has_quit()
+}
