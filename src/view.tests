@@ -484,3 +484,30 @@ test "a paste places nothing, and says so until the next key" {
   expect sitting.state.game.board.seats == helpers.partial("0.....")
   expect sitting.press("q{pasted("y")}").contains(quit_question) and not sitting.session.has_quit()
 }
+
+test "a paste gets its message in play, and changes nothing else on any screen" (
+  acts: List<Act>,
+  choices: List<u8>,
+) {
+  var sitting = Sitting.new()
+  var before = sitting.press(each("", "07", "t{end}\r", "0t", "0n", "0?", "0q", "0n\r"))
+  for act in acts.first_items(5) { before = sitting.act(act) }
+  if sitting.session.has_quit() { return }
+
+  mine = sitting.state.game.board
+  text = choices.first_items(10).map(choice => ["y", "q", "0", "7", "n", "\r"][choice % 6]).join("")
+  after = sitting.press(pasted(text))
+  expect sitting.state.game.board == mine and not sitting.session.has_quit()
+  if before.contains("Space pointer") and not before.contains(quit_question) {
+    expect after.contains(paste_message)
+  } else {
+    expect after == before and not sitting.resize((80, 24)).contains(paste_message)
+  }
+}
+
+test "the message about pasting goes at any key, even one that does nothing" {
+  var sitting = Sitting.new(), other = Sitting.new()
+  expect sitting.press("0{pasted("7")}").contains(paste_message)
+  keys = each("7", "z", "qn", page_down, ctrl_h, alt_y, "\x19")
+  expect sitting.press(keys) == other.press("0{keys}")
+}
