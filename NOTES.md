@@ -1,7 +1,8 @@
 # Notes
 
 ## Open questions about the spec
-- **Should a ring be pasted in?** The spec says single keys, so a paste is ignored, with no message.
+- **Is a question "on the screen" in a window too tiny to hold its words?** q's question has to be
+  answerable in a small window, so the program shows as much of it as fits, and y still quits.
 
 ## Rules that must always hold
 1. Every valid ring is accepted, whether or not it's the one the program had in mind, and no other
@@ -37,6 +38,8 @@
 - Only y or Y goes ahead at a question. Any other key, even with Ctrl or Alt, just dismisses it, but
   Ctrl-C still quits, Ctrl-Z still suspends and Ctrl-L still redraws.
 - A message such as "This puzzle has no 5 tile" goes at the next key, even a q that I go back from.
-- While the window is too small to show the puzzle, only q and the answer to its question act. As
-  much of that question is shown as fits. One about a new ring waits until there's room again.
+- While the window is too small to show the puzzle, only q and the answer to its question act. A
+  question about a new ring waits until there's room again.
+- A paste places nothing. In play, it says that pasting isn't supported, until my next key. On any
+  other screen, at a question or in a window that's too small, it's ignored.
 - Nothing is saved.

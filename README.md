@@ -74,6 +74,7 @@ means that one out of sight has ✗, and ≠ that the worst has ≠.
   puzzle, except a y to the question about doing that. Any other key takes the question away and
   changes nothing else: not your board, cursor, undo, lesson step or menu choice, nor what's dealt
   next. That the question is drawn, and the words stay scrolled as they were, is only tested.
+- A paste never changes your board, and never answers or dismisses a question.
 
 The proofs stop at boards, marks, a lesson's steps and the questions. They don't cover what the other
 keys do, the words, the drawing, or how long anything takes.

@@ -51,7 +51,8 @@ spec fn is_asking(asking: App, departure: Departure, over: App) -> Bool {
     and identical(asking, App { ..over, questions: asking.questions })
 }
 
-// Everything that's typed comes through here. Returns false to leave the event to term_ui.
+// Everything that's typed or pasted comes through here. Returns false to leave the event to
+// term_ui.
 pub fn App.handle(edit self, event: Event, has_room: Bool) -> Bool {
   spec asked = (old self).question(has_room)
   spec is_yes = event is :key(:char('y' | 'Y'), :plain)
@@ -76,6 +77,16 @@ pub fn App.handle(edit self, event: Event, has_room: Bool) -> Bool {
     }
   }
 
+  // A paste places nothing, and neither answers nor dismisses a question.
+  claim if event is :paste(_) {
+    @game.board == old @game.board and @questions == old @questions
+  }
+
+  if event is :paste(_) and has_room and @mode is :playing and @questions.is_empty() {
+    @game.refusal = :pasted
+    return true
+  }
+
   if event is not :key(_, _) { return false }
   key = plain_key(event)
   if @question(has_room) is some(departure) {
@@ -86,7 +97,11 @@ pub fn App.handle(edit self, event: Event, has_room: Bool) -> Bool {
     return event is not :key(:char('c' | 'z' | 'l'), :ctrl)
   }
 
-  key is some(pressed) and (has_room or pressed is :char('q')) and @press(pressed)
+  if not has_room and key is not some(:char('q')) { return false }
+
+  // This message goes even at a key with a modifier, which `press` never sees.
+  if @game.refusal is some(:pasted) { @game.refusal = none }
+  key is some(pressed) and @press(pressed)
 }
 
 // The key as the game knows it: in lower case, and with no modifier held.

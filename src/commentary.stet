@@ -31,6 +31,7 @@ fn on_refusal(refusal: Refusal, position: Board) -> Text {
     :all_placed(digit) => "Every {glyph(digit)} is on the ring. Backspace lifts a tile"
     :bolted => "That pointer is bolted down. ↑ and ↓ choose another"
     :no_undo => "There's nothing to undo"
+    :pasted => "Pasting isn't supported. Type the tiles one at a time"
   }
 }
 

@@ -2,7 +2,13 @@
 import ./board { Board }
 import ./digits { Digit }
 
-pub type Refusal = not_in_base(Digit) | no_such_tile(Digit) | all_placed(Digit) | bolted | no_undo
+pub type Refusal =
+  | not_in_base(Digit)
+  | no_such_tile(Digit)
+  | all_placed(Digit)
+  | bolted
+  | no_undo
+  | pasted
 
 pub table Direction | step: Int {
   clockwise         | 1
