@@ -489,11 +489,13 @@ test "a paste gets its message in play, and changes nothing else on any screen" 
   acts: List<Act>,
   choices: List<u8>,
 ) {
-  var sitting = Sitting.new()
-  var before = sitting.press(each("", "07", "t{end}\r", "0t", "0n", "0?", "0q", "0n\r"))
-  for act in acts.first_items(5) { before = sitting.act(act) }
+  keys = each("", "07", "t{end}\r", "0t", "0n", "0?", "0q", "0n\r")
+  var sitting = Sitting.new(), unpasted = Sitting.new()
+  expect sitting.press(keys) == unpasted.press(keys)
+  for act in acts.first_items(5) { expect sitting.act(act) == unpasted.act(act) }
   if sitting.session.has_quit() { return }
 
+  before = sitting.look()
   mine = sitting.state.game.board
   text = choices.first_items(10).map(choice => ["y", "q", "0", "7", "n", "\r"][choice % 6]).join("")
   after = sitting.press(pasted(text))
@@ -501,7 +503,7 @@ test "a paste gets its message in play, and changes nothing else on any screen" 
   if before.contains("Space pointer") and not before.contains(quit_question) {
     expect after.contains(paste_message)
   } else {
-    expect after == before and not sitting.resize((80, 24)).contains(paste_message)
+    expect after == before and sitting.resize((80, 24)) == unpasted.resize((80, 24))
   }
 }
 
@@ -510,4 +512,12 @@ test "the message about pasting goes at any key, even one that does nothing" {
   expect sitting.press("0{pasted("7")}").contains(paste_message)
   keys = each("7", "z", "qn", page_down, ctrl_h, alt_y, "\x19")
   expect sitting.press(keys) == other.press("0{keys}")
+}
+
+test "the message about pasting outlasts a change of size" {
+  var sitting = Sitting.new()
+  _ = sitting.press(pasted("y"))
+  _ = sitting.resize((60, 20))
+  _ = sitting.press(pasted(""))
+  expect sitting.resize((80, 24)).contains(paste_message)
 }
