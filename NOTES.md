@@ -1,8 +1,7 @@
 # Notes
 
 ## Open questions about the spec
-- **Is a question "on the screen" in a window too tiny to hold its words?** q's question has to be
-  answerable in a small window, so the program shows as much of it as fits, and y still quits.
+None.
 
 ## Rules that must always hold
 1. Every valid ring is accepted, whether or not it's the one the program had in mind, and no other
@@ -17,6 +16,9 @@
    question that's on the screen. My ring is half-finished when it isn't solved, and has a tile, or
    a pointer that isn't bolted. A board that a lesson is showing doesn't count.
 8. Going back from a question changes nothing, not even which puzzles a seed deals afterwards.
+9. In the lesson in long division, the numerators that are said to work give every valid ring of my
+   puzzle, and no other.
+10. From any position, that lesson ends in a valid ring, and lifts as few of my pieces as possible.
 
 ## Other rules that a player would notice
 - A "possible carry" is any that the multiplier can ever produce, whatever tiles are on the ring. A
@@ -27,12 +29,14 @@
 - N is always read from seat 1. Turning the ring moves the tiles and leaves the pointers.
 - A ring that's too hard to reason out unaided has one pointer bolted in place. Long and epic rings
   always do. No tile is ever given.
-- A puzzle is dealt only if its lesson wastes at most 12 steps on guesses that fail.
+- A puzzle is dealt only if t's lesson wastes at most 12 steps on guesses that fail.
 - Within a run, a set of tiles isn't dealt again while a fair puzzle of that kind has a new one.
-- From a dead end, the teacher says so, shows why, and takes back the fewest tiles and pointers
+- From a dead end, t's teacher says so, shows why, and takes back the fewest tiles and pointers
   that it can.
 - Both ends of each range of seats in the menu are sizes that really get dealt.
-- Arithmetic is written in the puzzle's base. Seat numbers, counts and fractions are decimal.
+- Arithmetic is written in the puzzle's base. Seat numbers, counts and fractions are decimal, and so
+  are the sums of the lesson in long division. In other bases it says so, and names a digit over 9
+  as its tile too: "10, the tile A".
 - After a tile is placed, the cursor carries on the way it was last moved.
 - Nothing asks if the ring is empty or solved, or if the kind that's chosen has no rings.
 - Only y or Y goes ahead at a question. Any other key, even with Ctrl or Alt, just dismisses it, but
@@ -40,6 +44,29 @@
 - A message such as "This puzzle has no 5 tile" goes at the next key, even a q that I go back from.
 - While the window is too small to show the puzzle, only q and the answer to its question act. A
   question about a new ring waits until there's room again.
+- In a window too tiny for the words of q's question, as much is shown as fits, and y still quits.
 - A paste places nothing. In play, it says that pasting isn't supported, until my next key. On any
   other screen, at a question or in a window that's too small, it's ignored.
 - Nothing is saved.
+
+### The lesson in long division
+`/` opens it in play, even on a solved ring, with no noticeable pause. It finds the fraction from the
+puzzle alone, is exact, and never says "suppose". With base b and n seats, its steps are:
+1. **The idea:** N, repeated for ever after the point, is a fraction.
+2. **The denominator,** D, is the greatest common divisor of the clues. In order, they're
+   k × b^t − 1 if N×k's pointer is bolted t seats from the end, counting its own; b^n − 1; and
+   k^n − 1 for each multiplier, smallest first. The first gets a step, and so does each that lowers
+   the divisor so far. A clue of over 20 digits is written only as its formula.
+3. **The numerators** run from 1 to the last whose product with the largest multiplier is below D.
+   One step counts them, lists all that work, explains the first 20 that fail and counts the rest.
+   The reason is the first seat whose digit the tiles can't supply, or else the smallest product
+   whose remainder never comes.
+4. **The choice** is the working numerator whose ring keeps the most of my tiles and pointers, and
+   the smallest on a tie, in lowest terms. If any of my pieces don't fit, one more step lifts them.
+5. **The division** of that reduced fraction has a step for each seat, even one that I've filled.
+6. **The pointers** have a step each, even a bolted one. N×k starts where the remainder being
+   divided is k times the numerator. Of several such seats, mine is kept, or else the first is taken.
+7. **Every column works.**
+
+Its keys are those of t's lesson, so t steps on and `/` does nothing. Tab goes on a step, and past
+any of the division that's next. So from the step before the division, it passes over all of it.
