@@ -52,6 +52,9 @@ pub fn Board.new(base: Base, tiles: [Digit], rows: [Row]) -> Board {
 
 pub fn Board.size(self) -> Size { @seats.size }
 
+// The multipliers, smallest first.
+pub fn Board.multipliers(self) -> List<Digit> { @rows.map(row => row.times.multiplier).sorted() }
+
 // How many tiles of this digit are in the tray.
 pub fn Board.left(self, digit: Digit) -> Size {
   claim result + @seats.count(seat => seat == digit) == @tiles.count(it => it == digit)

@@ -1,3 +1,4 @@
+import ./clues
 import ./helpers
 
 test "every kind of ring that's listed is found, and its lesson ends in a valid ring" {
@@ -139,5 +140,26 @@ test "every choice of multipliers that can be drawn is among those that are trie
   for ring in rings(base, length) {
     drawn = random_choice(ring, base, edit rng).sorted()
     expect every_choice(ring, base).count(chosen => chosen.sorted() == drawn) == 1
+  }
+}
+
+// The lesson in long division tries each numerator in turn. test/run.py times it on the largest.
+test "no puzzle that could be dealt has a denominator over 32767, with its bolt or without" {
+  set_time_limit(120s)
+  base = each(6..=16)
+  length = each(Length.all)
+  for ring in rings(base, length) {
+    for chosen in every_choice(ring, base) {
+      draft = draft_of(ring, base, chosen)
+      var choices: List<List<Row>> = [draft.rows]
+      if not length.is_chained {
+        choices.push(draft.rows.map(row => Row { times: row.times }))
+      }
+
+      for rows in choices {
+        found = clues.narrowing(Board.new(base, draft.tiles, rows))
+        expect found.last()?.divisor.to_int() is some(denominator) and denominator <= 32767
+      }
+    }
   }
 }

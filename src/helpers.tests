@@ -51,6 +51,12 @@ pub fn exact(ring: Str, base: Base) -> big.Integer {
   big.Integer.parse_radix(ring, base, ring.size) else panic("not a number in this base")
 }
 
+// The puzzle that a run with this seed starts with.
+pub fn first_puzzle(seed: Int, base: PlayableBase = 10, length: Length = :short) -> Board {
+  var dealer = Finder.new(seed)
+  dealer.find(base, length) else panic("there's no such kind of ring")
+}
+
 // A puzzle that the finder deals, with all of its valid rings.
 pub data Deal { empty: Board, goals: List<Board> }
 
