@@ -3,11 +3,32 @@ import big { Integer }
 import ./board { Board }
 import ./clues { Clue }
 import ./digits { Digit, glyph }
+import ./division { Choice, Line, Point }
+import ./long_division { Ratio }
 import ./numerators { Failure, Survey }
 import ./words { Passage }
 
 // A longer clue is written only as its formula.
 const max_clue_digits = 20
+
+// `position` is the board before the step.
+pub fn explain(point: Point, position: Board) -> Passage {
+  match point {
+    :idea => on_idea(position)
+    :clue(clue, is_first, is_last) => on_clue(position, clue, is_first, is_last)
+    :numerators(survey) => on_survey(position, survey)
+    :choice(choice) => on_choice(position, choice)
+    :lift(fraction, misfits) => Passage {
+      heading: "Lift what doesn't fit",
+      lines: [
+        "The ring of {written(fraction)} has all your pieces but {misfits.size}, so lift"
+          + " {words.pieces(position, misfits)}.",
+      ],
+    }
+    :tile(line) => on_line(position, line)
+    :pointer(fraction, row, start) => on_pointer(position, fraction, row, start)
+  }
+}
 
 fn on_idea(position: Board) -> Passage {
   products = List.filled_by(position.rows.size, row => words.product(position, row))
@@ -96,6 +117,77 @@ fn on_failure(position: Board, failure: Failure) -> Text {
     }
   }
 }
+
+fn on_choice(position: Board, choice: Choice) -> Passage {
+  numerator = choice.fraction.numerator
+  keeps = "keeps the most of your tiles and pointers: {choice.kept} of {choice.pieces}."
+  var why = if choice.is_only {
+    "Only {numerator} works, so its ring {keeps}"
+  } else {
+    "Of the numerators that work, {numerator} has a ring that {keeps}"
+  }
+
+  if not choice.tied.is_empty() {
+    tied = words.listed(choice.tied.map(other => "{other}"), "and")
+    why.add(" It ties with {tied}, and the smallest is taken.")
+  }
+
+  (whole, reduced) = (written(choice.fraction), written(choice.fraction.in_lowest_terms()))
+  name = if whole == reduced { whole } else { "{whole} = {reduced}" }
+  Passage {
+    heading: "Take {name}",
+    lines: [why, "In lowest terms, the fraction is {reduced}{in_decimal(position)}."],
+  }
+}
+
+fn on_line(position: Board, line: Line) -> Passage {
+  denominator = line.fraction.denominator
+  from = if line.seat == 0 { "the numerator of {written(line.fraction)}" } else { "the remainder" }
+  again = if line.next == line.fraction.numerator { ", which is the numerator again" } else { "" }
+  var lines: List<Text> = [
+    "Multiply {from} by the base, and divide by {denominator}{in_decimal(position)}:",
+    "{line.remainder} × {position.base} = {line.digit} × {denominator} + {line.next}",
+    "So the digit is {named(line.digit)}, and the next remainder is {line.next}{again}.",
+  ]
+  if position.seats[line.seat] is not none { lines.push("You have that tile there already.") }
+
+  Passage { heading: "{words.capitalized(words.seat(line.seat))} is {named(line.digit)}", lines }
+}
+
+fn on_pointer(position: Board, fraction: Ratio, row: Size, start: Size) -> Passage {
+  product = position.rows[row]
+  multiplier = product.times.multiplier
+  remainder = fraction.numerator.mul_int(multiplier)
+  var lines: List<Text> = [
+    "Multiply the numerator by {named(multiplier)}: {multiplier} × {fraction.numerator} ="
+      + " {remainder}{in_decimal(position)}. The remainder being divided at {words.seat(start)} is"
+      + " {remainder}, so from there the division writes {remainder}/{fraction.denominator}, which"
+      + " repeats {words.product(position, row)}.",
+  ]
+
+  others = fraction.divide(position.base, position.size())
+    .starts_of(multiplier)
+    .filter(other => other != start)
+    .map(other => words.seat(other))
+  if not others.is_empty() {
+    choice = if product.start is none { ", so take the first" } else { "" }
+    lines.push("That remainder also comes at {words.listed(others, "and")}{choice}.")
+  }
+
+  if product.start is not none {
+    lines.push(
+      if product.is_bolted {
+        "That's where it's bolted."
+      } else {
+        "Your pointer is there, and stays."
+      }
+    )
+  }
+
+  Passage { heading: "{words.product(position, row)} starts at {words.seat(start)}", lines }
+}
+
+fn written(fraction: Ratio) -> Text { "{fraction.numerator}/{fraction.denominator}" }
 
 // The first tile of this digit that the puzzle doesn't have.
 fn one_more(position: Board, digit: Digit) -> Text {

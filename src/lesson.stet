@@ -1,5 +1,6 @@
 // A whole chain of reasoning, from the player's own position to a valid ring.
 import ./board { Board }
+import ./division
 import ./objections { Objection }
 import ./reasoning { Choice, Move, ReadyColumn }
 
@@ -13,6 +14,7 @@ pub type Point =
   | warn(mistakes: List<Move>)  // The player's position is a dead end, as the next steps show.
   | take_back(mistakes: List<Move>)
   | solved
+  | by_division(division.Point)  // Only the lesson in long division has these.
 
 // `supposed` has the guesses that this step depends on, outermost first.
 pub data Step { point: Point, before: Board, after: Board, supposed: List<Move> = [] }
@@ -135,7 +137,9 @@ pub fn Point.move(self) -> Move? {
     :ready(ready) => Move.tile(ready.seat, ready.digit)
     :forced(choice) | :suppose(choice) => choice.open.first()
     :retry(_, next, _) => next
-    :broken(_) | :stuck(_) | :warn(_) | :take_back(_) | :solved => none
+    :by_division(:tile(line)) => Move.tile(line.seat, line.digit)
+    :by_division(:pointer(_, row, start)) => Move.pointer(row, start)
+    :broken(_) | :stuck(_) | :warn(_) | :take_back(_) | :solved | :by_division(_) => none
   }
 }
 
@@ -154,7 +158,8 @@ fn fewest_mistakes(position: Board) -> List<Move> {
     else panic("every puzzle has a valid ring")
 }
 
-fn differences(position: Board, solution: Board) -> List<Move> {
+// The position's tiles and pointers that the solution doesn't have.
+pub fn differences(position: Board, solution: Board) -> List<Move> {
   proved require board.is_same_puzzle(position, solution)
   claim are_differences(result, position, solution)
 
@@ -181,7 +186,7 @@ fn differences(position: Board, solution: Board) -> List<Move> {
   moves
 }
 
-fn without(take position: Board, moves: [Move]) -> Board {
+pub fn without(take position: Board, moves: [Move]) -> Board {
   claim board.is_part_of(result, old position)
   claim every goal: Board {
     if board.is_same_puzzle(old position, goal) and are_differences(moves, old position, goal) {
@@ -241,6 +246,7 @@ pub spec fn is_sound(step: Step) -> Bool {
     :broken(_) | :stuck(_) | :warn(_) => board.is_dead_end(step.before)
     :take_back(_) => board.is_dead_end(step.before) and not board.is_dead_end(step.after)
     :solved => board.is_valid(step.after)
+    :by_division(_) => false
   }
 }
 

@@ -2,6 +2,7 @@
 import ./board { Board }
 import ./columns
 import ./digits { Digit, DigitSet, glyph }
+import ./division_words
 import ./lesson { Step }
 import ./objections { Objection }
 import ./reasoning { Choice, Move, ReadyColumn }
@@ -51,13 +52,13 @@ pub fn explain(step: Step) -> Passage {
     :warn(mistakes) => Passage {
       heading: "No valid ring has all that you've placed",
       lines: [
-        "The nearest one doesn't have {pieces(position, mistakes)}. The next steps show why.",
+        "The nearest one doesn't have {words.pieces(position, mistakes)}. The next steps show why.",
       ],
       tone: :bad,
     }
     :take_back(mistakes) => Passage {
       heading: "Take back what can't stay",
-      lines: ["Lift {pieces(position, mistakes)}. What's left is part of a valid ring."],
+      lines: ["Lift {words.pieces(position, mistakes)}. What's left is part of a valid ring."],
     }
     :solved => Passage {
       heading: "Every column works",
@@ -66,6 +67,7 @@ pub fn explain(step: Step) -> Passage {
       ],
       tone: :good,
     }
+    :by_division(point) => division_words.explain(point, position)
   }
 }
 
@@ -83,15 +85,6 @@ fn answers(moves: [Move], last_word: Str = "or") -> Text {
   })
 
   "{if moves[0] is :pointer(_, _) { "seat " } else { "" }}{words.listed(names, last_word)}"
-}
-
-fn pieces(position: Board, moves: [Move]) -> Text {
-  names = moves.map(move => match move {
-    :tile(seat, digit) => "the {glyph(digit)} on {words.seat(seat)}"
-    :pointer(row, start) => "the pointer of {words.product(position, row)} on {words.seat(start)}"
-  })
-
-  words.listed(names, "and")
 }
 
 fn on_ready_column(position: Board, ready: ReadyColumn) -> Text {

@@ -114,6 +114,7 @@ fn expect_true_step(step: Step) {
   position = step.before
   expect not lines.is_empty()
   match step.point {
+    :by_division(_) => panic("t's lesson has no division")
     :ready(_) => {
       expect heading == as_heading(position, placed(step)) and lines.size == 1
       expect_true_column(lines[0], position, placed(step))

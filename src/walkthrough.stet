@@ -1,5 +1,6 @@
 // The player's place in a lesson.
 import ./board { Board }
+import ./clues { Clue }
 import ./lesson { Step }
 import ./reasoning
 import ./scene { Scene }
@@ -55,7 +56,11 @@ fn subject(step: Step) -> (Size, Size?) {
     }
     :broken(:no_tile(row, column) | :misfit(row, column)) => (column, row)
     :broken(:shared_seat(row) | :spills(row) | :unreadable(row)) => (0, row)
-    :solved => (0, none)
+    :by_division(:clue(Clue { source: :bolt(row, _, start), .. }, _, _)) => (start, row)
+    :by_division(:lift(_, misfits)) => subject_of(misfits[0])
+    :by_division(:tile(line)) => (line.seat, none)
+    :by_division(:pointer(_, row, start)) => (start, row)
+    :solved | :by_division(_) => (0, none)
   }
 }
 

@@ -4,6 +4,7 @@ import ./arithmetic { Times }
 import ./board { Board }
 import ./columns { Carry }
 import ./digits { Base, Digit, glyph }
+import ./reasoning { Move }
 
 // A heading, and the lines that go under it.
 pub data Passage { heading: Text, lines: List<Text>, tone: Tone = :plain }
@@ -14,6 +15,15 @@ pub fn seat(at: Size) -> Text { "seat {at + 1}" }
 
 pub fn product(position: Board, row: Size) -> Text {
   "N×{glyph(position.rows[row].times.multiplier)}"
+}
+
+pub fn pieces(position: Board, moves: [Move]) -> Text {
+  names = moves.map(move => match move {
+    :tile(at, digit) => "the {glyph(digit)} on {seat(at)}"
+    :pointer(row, start) => "the pointer of {product(position, row)} on {seat(start)}"
+  })
+
+  listed(names, "and")
 }
 
 pub fn capitalized(text: Str) -> Text {

@@ -1,0 +1,88 @@
+import random
+import ./finder { Length }
+import ./helpers { first_puzzle, laid, puzzle }
+import ./teacher
+
+fn headings(position: Board) -> List<Text> {
+  teach(position).map(step => teacher.explain(step).heading)
+}
+
+// What the step with this number says under its heading.
+fn said_at(position: Board, number: Size) -> Text {
+  teacher.explain(teach(position)[number - 1]).lines.join(" ")
+}
+
+test "the lesson goes from the idea to a solved ring" {
+  expect headings(first_puzzle(1)) == [
+    "N is what repeats in a fraction",
+    "A clue: 10^6 − 1 = 999999",
+    "A clue: 3^6 − 1 = 728",
+    "22 numerators to try over 91",
+    "Take 7/91 = 1/13",
+    "Seat 1 is 0",
+    "Seat 2 is 7",
+    "Seat 3 is 6",
+    "Seat 4 is 9",
+    "Seat 5 is 2",
+    "Seat 6 is 3",
+    "N×3 starts at seat 5",
+    "N×4 starts at seat 6",
+    "Every column works",
+  ]
+}
+
+test "the choice says how many pieces it keeps, and how a tie is broken" {
+  expect said_at(laid(first_puzzle(1), "236"), 5)
+    == "Of the numerators that work, 21 has a ring that keeps the most of your tiles and pointers:"
+      + " 2 of 3. In lowest terms, the fraction is 3/13."
+  expect said_at(laid(first_puzzle(1), "03"), 5)
+    .contains("1 of 2. It ties with 21, and the smallest is taken.")
+  expect said_at(first_puzzle(2, 10, :medium), 5).starts_with("Only 3 works")
+}
+
+test "a seat that's filled still gets its line of the division" {
+  expect said_at(laid(first_puzzle(1), ".7"), 7)
+    == "Multiply the remainder by the base, and divide by 13: 10 × 10 = 7 × 13 + 9 So the digit is"
+      + " 7, and the next remainder is 9. You have that tile there already."
+}
+
+test "of several seats for a pointer, the player's is kept, or else the first is taken" {
+  position = laid(puzzle(10, "142857142857", [2, 3]), "1", [8, 3])
+  size = teach(position).size
+  expect headings(position)[size - 3..size - 1].join(", ")
+    == "N×2 starts at seat 9, N×3 starts at seat 2"
+  expect said_at(position, size - 2)
+    .ends_with("also comes at seat 3. Your pointer is there, and stays.")
+  expect said_at(position, size - 1).ends_with("also comes at seat 8, so take the first.")
+}
+
+// How many of a position's tiles and pointers another doesn't have.
+fn lifted(position: Board, other: Board) -> Int {
+  var count = 0
+  for at, seat in position.seats { count += Int(seat is not none and seat != other.seats[at]) }
+  for at, row in position.rows {
+    count += Int(row.start is not none and row.start != other.rows[at].start)
+  }
+
+  count
+}
+
+test "on every kind of dealt puzzle, the lesson is one chain to a valid ring, and lifts the least" {
+  set_time_limit(120s)
+  base = each(6..=16)
+  dealt = helpers.deal(base, each(Length.all), seed: 500 + base) else return
+  var rng = random.new(base)
+  for position in dealt.goals + [0, 0, 1, 2, 5, 200].map(slips => dealt.position(slips, edit rng)) {
+    var current = position, total = 0
+    for step in teach(position) {
+      expect step.before == current
+      expect lifted(step.after, current) <= Int(step.point.move() is not none)
+      expect (lifted(current, step.after) > 0) == (step.point is :by_division(:lift(_, _)))
+      total += lifted(current, step.after)
+      current = step.after
+    }
+
+    expect helpers.multiplies_out(current)
+    expect total == dealt.goals.map(goal => lifted(position, goal)).min()
+  }
+}
