@@ -27,12 +27,13 @@ const keys = [
   ("0-9 a-f", "place a tile"),
   ("t", "teach me, from where I am"),
   ("Backspace", "lift a tile"),
-  ("u", "undo"),
+  ("/", "teach me by long division"),
   ("Delete x", "also lift a tile"),
-  ("r", "clear the ring"),
+  ("u", "undo"),
   ("< >", "turn all the tiles"),
-  ("n", "find a new ring"),
+  ("r", "clear the ring"),
   ("PgUp PgDn", "scroll the words"),
+  ("n", "find a new ring"),
 ]
 
 pub fn draw(edit frame: Frame) {

@@ -74,7 +74,9 @@ fn show_question(departure: Departure) {
 
 fn show_game(played: Game) {
   show_scene(Scene { board: played.board, seat: played.cursor, row: played.row })
-  show_passage(commentary.on_game(played))
+
+  // The line of keys has no room for one more.
+  show_passage(commentary.on_game(played), corner: "/ for long division")
   tiles = "0-{digits.glyph(played.board.base - 1)}"
   show_keys([
     ("←→", "seat"),

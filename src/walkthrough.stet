@@ -1,6 +1,7 @@
 // The player's place in a lesson.
 import ./board { Board }
 import ./clues { Clue }
+import ./division
 import ./lesson { Step }
 import ./reasoning
 import ./scene { Scene }
@@ -17,6 +18,13 @@ pub fn Walkthrough.new(position: Board) -> Walkthrough {
   Walkthrough { steps: Frozen.of(lesson.teach(position)) }
 }
 
+pub fn Walkthrough.by_division(position: Board) -> Walkthrough {
+  proved require board.is_solvable(position)
+  claim result.is_about(position)
+
+  Walkthrough { steps: Frozen.of(division.teach(position)) }
+}
+
 // Every board that the lesson shows is a position of this puzzle.
 pub spec fn Walkthrough.is_about(self, puzzle: Board) -> Bool {
   every step in @steps { board.is_same_puzzle(puzzle, step.after) }
@@ -27,14 +35,15 @@ pub fn Walkthrough.step(self) -> read Step { @steps[@at] }
 
 pub fn Walkthrough.go_to(edit self, at: Int) { @at = at.clamp(0, @size() - 1) }
 
-// Passes over a run of plain column work, or over the whole proof that the player is at a dead end.
+// Passes over a run of plain column work or of long division, or over the whole proof that the
+// player is at a dead end.
 pub fn Walkthrough.skip(edit self) {
   if @step().point is :warn(_) {
     return @go_to(@steps.find_where(step => step.point is :take_back(_)) else panic("it follows"))
   }
 
   @go_to(@at + 1)
-  while @step().point is :ready(_) { @at += 1 }
+  while @step().point is :ready(_) | :by_division(:tile(_)) { @at += 1 }
 }
 
 // The position after this step, with the seat and the product that it's about.

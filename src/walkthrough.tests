@@ -3,7 +3,8 @@ import ./helpers { laid, puzzle }
 test "the cursor is on whatever a step places" {
   guessed = puzzle(6, "0313452421", [2])
   chained = laid(puzzle(10, "142857", [5, 2]), "", [5])
-  var place = Walkthrough.new(each(guessed, chained))
+  position = each(guessed, chained)
+  var place = each(Walkthrough.new(position), Walkthrough.by_division(position))
   for at in 0..place.size() {
     place.go_to(at)
     shown = place.scene()

@@ -1,8 +1,8 @@
 #!/usr/bin/env python3
 """Plays the built program, $PROGRAM, on a pseudo-terminal, up to its longest ring.
 
-It gets a ring from the teacher and checks it with Python's integers. Then it clears the board and
-types that ring in by hand, going back from both questions on the way.
+It gets a ring from each lesson and checks it with Python's integers. Then it clears the board and
+types a ring in by hand, going back from both questions on the way.
 """
 import fcntl
 import os
@@ -12,6 +12,7 @@ import select
 import struct
 import subprocess
 import termios
+import time
 
 ROWS, COLUMNS = 24, 320  # Wide enough for the longest ring to fit on one line.
 HOME, END, RIGHT, DOWN = "\x1b[H", "\x1b[F", "\x1b[C", "\x1b[B"
@@ -51,18 +52,28 @@ def play(base, length, seed, seats):
                 unsent = unsent[os.write(keyboard, unsent[:1024]):]
         return screen_of(output)
 
-    try:
-        press("", until=f"An empty ring of {seats} seats")
-        solved = press(f"t{END}\r", until="own seat.")
+    def keep_the_lessons_ring():
+        solved = press(f"{END}\r", until="own seat.")
         ring = re.search(r"N = (\w+)", solved)[1]
         multipliers = [int(digit, base) for digit in re.findall(r"N×(\w) ✓", solved)]
         starts = [int(seat) - 1 for seat in re.findall(r"from (\d+)", solved)]
         assert len(ring) == seats and len(multipliers) == len(starts) >= 2, solved
         for multiplier, start in zip(multipliers, starts):
             assert multiplier * int(ring, base) == int(ring[start:] + ring[:start], base), solved
+        press("r", until="An empty ring")
+        return ring, starts
+
+    try:
+        press("", until=f"An empty ring of {seats} seats")
+        began = time.monotonic()
+        press("/", until="step 1 of")
+        assert time.monotonic() - began < 1, "the lesson in long division was slow to open"
+        keep_the_lessons_ring()
+
+        press("t", until="step 1 of")
+        ring, starts = keep_the_lessons_ring()
 
         # A bolted pointer refuses to move, and is where it should be already.
-        press("r", until="An empty ring")
         pointers = "".join(f"{HOME}{RIGHT * start} {DOWN}" for start in starts)
         press(ring + "q", until="Quit and lose this ring?")
         press("qn\r", until="Start a new ring and lose this one?")
@@ -81,5 +92,6 @@ def play(base, length, seed, seats):
 
 
 play(base=10, length="short", seed=3, seats=6)
+play(base=16, length="medium", seed=15, seats=15)  # This has the most numerators to try.
 play(base=10, length="epic", seed=1, seats=44)
 play(base=15, length="epic", seed=1, seats=148)
