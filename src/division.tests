@@ -1,5 +1,6 @@
 import random
-import ./finder { Length }
+import ./division_model
+import ./finder { Length, PlayableBase }
 import ./helpers { first_puzzle, laid, puzzle }
 import ./teacher
 
@@ -37,6 +38,7 @@ test "the choice says how many pieces it keeps, and how a tie is broken" {
       + " 2 of 3. In lowest terms, the fraction is 3/13."
   expect said_at(laid(first_puzzle(1), "03"), 5)
     .contains("1 of 2. It ties with 21, and the smallest is taken.")
+  expect said_at(first_puzzle(1), 5).contains("so all that work tie, and the smallest is 7.")
   expect said_at(first_puzzle(2, 10, :medium), 5).starts_with("Only 3 works")
 }
 
@@ -85,4 +87,51 @@ test "on every kind of dealt puzzle, the lesson is one chain to a valid ring, an
     expect helpers.multiplies_out(current)
     expect total == dealt.goals.map(goal => lifted(position, goal)).min()
   }
+}
+
+fn expect_said_as_in_the_model(position: Board) {
+  (steps, expected) = (teach(position), division_model.lesson(position))
+  expect steps.size == expected.size
+  for at, step in steps {
+    passage = teacher.explain(step)
+    expect passage.heading == expected[at][0]
+
+    text = "{passage.lines.join("\n")}\n"
+    expect not "{passage.heading} {text}".lower_ascii().contains("suppos")
+    var rest: Str = text
+    for phrase in expected[at][1..] {
+      expect rest.contains(phrase)
+      rest = rest.cut_text(phrase).1 else panic("it's there")
+    }
+  }
+}
+
+test "on every kind of dealt puzzle, the lesson says what a plain model does" {
+  set_time_limit(120s)
+  base = each(6..=16)
+  dealt = helpers.deal(base, each(Length.all), seed: 700 + base) else return
+  var rng = random.new(base)
+  expect_said_as_in_the_model(dealt.empty)
+  for slips in [0, 1, 3] { expect_said_as_in_the_model(dealt.position(slips, edit rng)) }
+}
+
+type Slips = Size where it <= 6
+
+test "it does so whatever the deal and the position" (
+  base: PlayableBase,
+  is_short: Bool,
+  seed: Int,
+  slips: Slips,
+) {
+  set_time_limit(120s)
+  dealt = helpers.deal(base, if is_short { :short } else { :medium }, seed) else return
+  var rng = random.new(seed)
+  expect_said_as_in_the_model(dealt.position(slips, edit rng))
+}
+
+test "it does so on a ring that repeats within itself" (tiles: List<(u8, u8)>, starts: List<u8>) {
+  var position = puzzle(10, "142857142857", [3, 2])
+  for (seat, tile) in tiles.first_items(6) { _ = position.place(seat % 12, tile % 10) }
+  for row, start in starts.first_items(2) { _ = position.point(row, start % 12) }
+  expect_said_as_in_the_model(position)
 }

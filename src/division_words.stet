@@ -11,6 +11,11 @@ import ./words { Passage }
 // A longer clue is written only as its formula.
 const max_clue_digits = 20
 
+const ordinals = [
+  "a second", "a third", "a fourth", "a fifth", "a sixth", "a seventh", "an eighth", "a ninth",
+  "a tenth", "an eleventh",
+]
+
 // `position` is the board before the step.
 pub fn explain(point: Point, position: Board) -> Passage {
   match point {
@@ -21,7 +26,8 @@ pub fn explain(point: Point, position: Board) -> Passage {
     :lift(fraction, misfits) => Passage {
       heading: "Lift what doesn't fit",
       lines: [
-        "The ring of {written(fraction)} has all your pieces but {misfits.size}, so lift"
+        "The ring of {written(fraction)} differs from yours in"
+          + " {misfits.size.with_noun("piece", "pieces")}, so lift"
           + " {words.pieces(position, misfits)}.",
       ],
     }
@@ -88,9 +94,10 @@ fn on_survey(position: Board, survey: Survey) -> Passage {
   working = survey.working.map(success => "{success.fraction.numerator}")
   verb = if working.size == 1 { "works" } else { "work" }
   var lines: List<Text> = [
-    "Each multiple of the fraction is below 1. The last numerator that allows that is {survey.last},"
-      + " as {survey.last} × {largest} = {survey.last.mul_int(largest)} is below {survey.denominator}"
-      + "{in_decimal(position)}. A numerator works if it writes just the puzzle's tiles, and each"
+    "N×{glyph(largest)} fits the ring, so {largest} times the fraction is below 1. The numerators"
+      + " run from 1 to {survey.last}, as {survey.last} × {largest} ="
+      + " {survey.last.mul_int(largest)} is the last below {survey.denominator}"
+      + "{in_decimal(position)}. One works if it writes just the puzzle's tiles, and each"
       + " multiplier times it comes as a remainder.",
     "{words.listed(working, "and")} {verb}.",
   ]
@@ -120,16 +127,15 @@ fn on_failure(position: Board, failure: Failure) -> Text {
 
 fn on_choice(position: Board, choice: Choice) -> Passage {
   numerator = choice.fraction.numerator
-  keeps = "keeps the most of your tiles and pointers: {choice.kept} of {choice.pieces}."
-  var why = if choice.is_only {
-    "Only {numerator} works, so its ring {keeps}"
+  tied = words.listed(choice.tied.map(other => "{other}"), "and")
+  why = if choice.is_only {
+    "Only {numerator} works, so no other ring keeps more of your tiles and pointers."
+  } else if choice.pieces == 0 {
+    "You have no tiles or pointers to keep, so all that work tie, and the smallest is {numerator}."
   } else {
-    "Of the numerators that work, {numerator} has a ring that {keeps}"
-  }
-
-  if not choice.tied.is_empty() {
-    tied = words.listed(choice.tied.map(other => "{other}"), "and")
-    why.add(" It ties with {tied}, and the smallest is taken.")
+    "Of the numerators that work, {numerator} has a ring that keeps the most of your tiles and"
+      + " pointers: {choice.kept} of {choice.pieces}."
+      + if tied.is_empty() { "" } else { " It ties with {tied}, and the smallest is taken." }
   }
 
   (whole, reduced) = (written(choice.fraction), written(choice.fraction.in_lowest_terms()))
@@ -193,11 +199,7 @@ fn written(fraction: Ratio) -> Text { "{fraction.numerator}/{fraction.denominato
 fn one_more(position: Board, digit: Digit) -> Text {
   article = match position.tiles.count(tile => tile == digit) {
     0 => if digit is 8 | 11 { "an" } else { "a" }
-    1 => "a second"
-    2 => "a third"
-    3 => "a fourth"
-    4 => "a fifth"
-    else => "yet another"
+    count => ordinals.get(count - 1) else "yet another"
   }
 
   "{article} {named(digit)}"

@@ -59,7 +59,7 @@ test "a clue of 20 digits is written out, and one of 21 isn't" {
 test "the numerators are counted, listed and explained" {
   said = survey_said(first_puzzle(1))
   expect said.heading == "22 numerators to try over 91" and said.lines.size == 2 + 20
-  expect said.lines[0].contains("is 22, as 22 × 4 = 88 is below 91.")
+  expect said.lines[0].contains("from 1 to 22, as 22 × 4 = 88 is the last below 91.")
   expect said.lines[1] == "7 and 21 work."
   expect said.lines[2] == "1 fails at seat 2, which would need a 1."
   expect said.lines[4]
@@ -86,3 +86,4 @@ test "failures past the twentieth are counted" {
 
 expect one_more(puzzle(12, "1AA", [2]), 11) == "an 11, the tile B"
 expect one_more(puzzle(12, "1AA", [2]), 10) == "a third 10, the tile A"
+expect one_more(puzzle(10, "7".repeat(11), [2]), 7) == "yet another 7"
