@@ -53,7 +53,14 @@ pub fn Board.new(base: Base, tiles: [Digit], rows: [Row]) -> Board {
 pub fn Board.size(self) -> Size { @seats.size }
 
 // The multipliers, smallest first.
-pub fn Board.multipliers(self) -> List<Digit> { @rows.map(row => row.times.multiplier).sorted() }
+pub fn Board.multipliers(self) -> List<Digit> {
+  claim result.size == @rows.size and every row in @rows { result.has(row.times.multiplier) }
+  claim every multiplier in result {
+    any row in @rows { row.times.multiplier == multiplier }
+  }
+
+  @rows.map(row => row.times.multiplier).sorted()
+}
 
 // How many tiles of this digit are in the tray.
 pub fn Board.left(self, digit: Digit) -> Size {
@@ -203,6 +210,11 @@ pub spec fn is_dead_end(position: Board) -> Bool {
 // The puzzle has a valid ring, whatever is on the board now.
 pub spec fn is_solvable(position: Board) -> Bool {
   any goal: Board { is_valid(goal) and is_same_puzzle(position, goal) }
+}
+
+// `goal` is a valid ring of this puzzle, whatever is on the board now.
+pub spec fn solves(goal: Board, puzzle: Board) -> Bool {
+  is_valid(goal) and is_same_puzzle(puzzle, goal)
 }
 
 pub spec fn is_part_of(position: Board, whole: Board) -> Bool {

@@ -2,9 +2,13 @@
 //
 // N, repeated for ever after the point, is a fraction, and each clue times that fraction is a whole
 // number. So the same is true of the clues' greatest common divisor.
-import big { Integer }
+part proofs/clues
+
+import big { Integer, power }
+import ./arithmetic
 import ./board { Board }
 import ./digits { Digit }
+import ./repeating { divides }
 
 pub type Source =
   | bolt(row: Size, multiplier: Digit, start: Size)
@@ -16,10 +20,42 @@ pub data Clue { source: Source, value: Integer, divisor: Integer }
 
 // The first clue, and each later one that lowers the divisor. The last divisor is the denominator.
 pub fn narrowing(puzzle: Board) -> List<Clue> {
+  claim never panics except ["deep recursion"]
+  claim terminates
+  claim result.last() is some(last) and is_denominator(last.divisor.value(), puzzle)
+  claim every clue in result {
+    is_clue(clue.value.value(), puzzle) and is_clue(clue.divisor.value(), puzzle)
+  }
+
   var found = List<Clue>(), so_far = Integer.from_int(0)
-  for source in sources(puzzle) {
+  all = sources(puzzle)
+  for at, source in all {
+    invariant so_far.value() >= 0 and is_clue(so_far.value(), puzzle)
+    invariant if found.last() is some(last) { last.divisor == so_far } else { so_far.value() == 0 }
+    invariant every clue in found {
+      is_clue(clue.value.value(), puzzle) and is_clue(clue.divisor.value(), puzzle)
+    }
+
+    invariant if all[..at].has(:repetition) {
+      divides(so_far.value(), repeating.nines(puzzle.base, puzzle.size()))
+    }
+
     value = value_of(source, puzzle)
     divisor = common_divisor(value, so_far)
+    prove is_clue(divisor.value(), puzzle) by {
+      the_divisor_of_clues_is_a_clue(value.value(), so_far.value(), puzzle)
+    }
+
+    prove if all[..at].has(:repetition) {
+      divides(divisor.value(), repeating.nines(puzzle.base, puzzle.size()))
+    } by {
+      repeating.a_divisor_of_a_divisor(
+        divisor.value(),
+        so_far.value(),
+        repeating.nines(puzzle.base, puzzle.size()),
+      )
+    }
+
     if divisor != so_far { found.push(Clue { source, value, divisor }) }
     so_far = divisor
   }
@@ -28,6 +64,8 @@ pub fn narrowing(puzzle: Board) -> List<Clue> {
 }
 
 fn sources(puzzle: Board) -> List<Source> {
+  claim result.has(:repetition) and every source in result { is_source(source, puzzle) }
+
   var found = List<Source>()
   for at, row in puzzle.rows {
     if row.is_bolted and row.start is some(start) {
@@ -41,6 +79,11 @@ fn sources(puzzle: Board) -> List<Source> {
 }
 
 fn value_of(source: Source, puzzle: Board) -> Integer {
+  proved require is_source(source, puzzle)
+  claim result.value() > 0 and is_clue(result.value(), puzzle)
+  claim result.value() == spelled_out(source, puzzle)
+
+  proof every_source_gives_a_clue(source, puzzle)
   base = Integer.from_int(puzzle.base)
   match source {
     :bolt(_, multiplier, start) => base.pow(puzzle.size() - start).mul_int(multiplier).sub_int(1)
@@ -51,6 +94,49 @@ fn value_of(source: Source, puzzle: Board) -> Integer {
 
 // Euclid's algorithm. `big` has one too, but says nothing of its answer that a proof could use.
 pub fn common_divisor(take one: Integer, take other: Integer) -> Integer {
-  while one.div_rem_floor(other) is some(division) { (one, other) = (other, division.remainder) }
+  proved require one.value() >= 0, other.value() >= 0
+  claim result.value() == euclid((old one).value(), (old other).value())
+  claim if (old one).value() > 0 {
+    divides(result.value(), (old one).value()) and divides(result.value(), (old other).value())
+  }
+
+  claim terminates
+
+  proof euclid_divides_both(one.value(), other.value())
+  while one.div_rem_floor(other) is some(division) {
+    decreases other.value()
+    invariant one.value() >= 0 and other.value() >= 0
+    invariant euclid(one.value(), other.value()) == euclid((old one).value(), (old other).value())
+
+    proof big.division_is_unique(
+      one.value(),
+      other.value(),
+      division.quotient.value(),
+      division.remainder.value(),
+    )
+    (one, other) = (other, division.remainder)
+  }
+
   one
+}
+
+// This number, times the fraction of any valid ring of the puzzle, is whole.
+pub spec fn is_clue(number: Int, puzzle: Board) -> Bool {
+  every goal: Board {
+    if board.solves(goal, puzzle) {
+      repeating.is_cleared_by(goal.base, board.ring_of(goal), number)
+    }
+  }
+}
+
+// Every valid ring is a fraction over this number, and every fraction over it repeats with the
+// ring.
+pub spec fn is_denominator(number: Int, puzzle: Board) -> Bool {
+  is_clue(number, puzzle) and divides(number, repeating.nines(puzzle.base, puzzle.seats.size))
+}
+
+pub spec fn euclid(one: Int, other: Int) -> Int {
+  decreases other
+
+  if other <= 0 or one < 0 { one } else { euclid(other, one % other) }
 }
