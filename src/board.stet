@@ -223,6 +223,40 @@ pub spec fn is_part_of(position: Board, whole: Board) -> Bool {
     and every at, row in position.rows { row.start is none or row.start == whole.rows[at].start }
 }
 
+// How many of the position's tiles and pointers the other board doesn't have.
+pub spec fn pieces_lost(position: Board, other: Board) -> Int {
+  tiles_lost(position, other, position.seats.size)
+    + pointers_lost(position, other, position.rows.size)
+}
+
+pub spec fn tiles_lost(position: Board, other: Board, seats: Int) -> Int {
+  if not 0 < seats <= min(position.seats.size, other.seats.size) { return 0 }
+  place = position.seats[seats - 1]
+  tiles_lost(position, other, seats - 1)
+    + Int(place is not none and place != other.seats[seats - 1])
+}
+
+pub spec fn pointers_lost(position: Board, other: Board, rows: Int) -> Int {
+  if not 0 < rows <= min(position.rows.size, other.rows.size) { return 0 }
+  start = position.rows[rows - 1].start
+  pointers_lost(position, other, rows - 1)
+    + Int(start is not none and start != other.rows[rows - 1].start)
+}
+
+// `shown` has each of the position's tiles and pointers that the goal has.
+pub spec fn spares(shown: Board, position: Board, goal: Board) -> Bool {
+  is_same_puzzle(position, shown)
+    and is_same_puzzle(position, goal)
+    and (every seat, place in position.seats {
+      if place is not none and place == goal.seats[seat] { place == shown.seats[seat] }
+    })
+    and every at, row in position.rows {
+      if row.start is not none and row.start == goal.rows[at].start {
+        row.start == shown.rows[at].start
+      }
+    }
+}
+
 // The ring is full, and every product is true of it.
 pub spec fn is_valid(position: Board) -> Bool {
   (every seat in position.seats { seat is not none })
@@ -277,6 +311,19 @@ pub proof fn a_column_of_the_goal(position: Board, goal: Board, row: Int, at: In
   times = position.rows[row].times
   columns.carry_is_in_range(times, ring, position.seats, at + 1)
   arithmetic.every_column_works(times, ring, ring[start..] + ring[..start], at)
+}
+
+pub proof fn sparing_loses_no_more(shown: Board, position: Board, goal: Board) {
+  require spares(shown, position, goal)
+  claim pieces_lost(position, shown) <= pieces_lost(position, goal)
+
+  prove every seats in 0..=position.seats.size {
+    tiles_lost(position, shown, seats) <= tiles_lost(position, goal, seats)
+  }
+
+  prove every rows in 0..=position.rows.size {
+    pointers_lost(position, shown, rows) <= pointers_lost(position, goal, rows)
+  }
 }
 
 pub proof fn a_valid_board_is_its_only_goal(position: Board, goal: Board) {

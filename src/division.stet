@@ -6,6 +6,7 @@ import ./digits { Digit }
 import ./lesson { Step }
 import ./long_division { Ratio }
 import ./numerators { Success, Survey }
+import ./objections
 import ./reasoning { Move }
 
 // From `lift` on, the fraction is in lowest terms.
@@ -26,33 +27,81 @@ pub data Choice { fraction: Ratio, pieces: Size, kept: Int, tied: List<Integer>,
 pub data Line { fraction: Ratio, seat: Size, remainder: Integer, digit: Digit, next: Integer }
 
 pub fn teach(position: Board) -> List<Step> {
+  proved require board.is_solvable(position)
+  claim never panics except ["deep recursion"]
+  claim terminates
+  claim every step in result { board.is_same_puzzle(position, step.after) }
+
+  // The numerators that are said to work give every valid ring, and no other.
+  claim any step in result { step.point is :by_division(:numerators(_)) }
+  claim every step in result {
+    if step.point is :by_division(:numerators(survey)) { survey.is_exact(position) }
+  }
+
+  // It ends in a valid ring that no other is nearer than, and never lifts a piece of that ring.
+  claim result.last() is some(last)
+    and last.point is :solved
+    and is_nearest(last.after, position)
+    and every step in result { board.spares(step.after, position, last.after) }
+
   found = clues.narrowing(position)
   survey = numerators.survey(position, found[found.size - 1].divisor)
-  chosen = survey.working.min_by(success => lesson.differences(position, success.ring).size)
-    else panic("every puzzle has a valid ring")
+  chosen = nearest(survey, position)
 
   var steps: List<Step> = [said(:idea, position)]
   for at, clue in found {
+    invariant every step in steps { is_true(step, position, chosen.ring) }
+
     steps.push(said(:clue(clue, is_first: at == 0, is_last: at == found.size - 1), position))
   }
 
+  spec listing = steps.size
   steps.push(said(:numerators(survey), position))
   steps.push(said(:choice(choice_of(chosen, survey, position)), position))
 
   fraction = chosen.fraction.in_lowest_terms()
+  proof long_division.an_equal_fraction_repeats(
+    chosen.fraction,
+    fraction,
+    position.base,
+    board.ring_of(chosen.ring),
+  )
   misfits = lesson.differences(position, chosen.ring)
   var current = lesson.without(copy position, misfits)
   if not misfits.is_empty() {
     steps.push(made(:lift(fraction, misfits), position, current))
   }
 
-  place_tiles(edit current, fraction, edit steps)
-  place_pointers(edit current, fraction, chosen.ring, edit steps)
-  steps.push(Step { point: :solved, before: current, after: current })
+  prove every step in steps { is_true(step, position, chosen.ring) }
+  steps.append(divide_out(current, fraction, chosen.ring))
+  prove every step in steps { is_true(step, position, chosen.ring) }
+  prove steps[listing].point is :by_division(:numerators(_))
   steps
 }
 
+// The first of the numerators that work whose ring lacks the fewest of the player's pieces.
+fn nearest(survey: Survey, position: Board) -> Success {
+  proved require survey.is_exact(position), board.is_solvable(position)
+  claim never panics
+  claim numerators.is_written_by(result.ring, result.fraction, position)
+  claim is_nearest(result.ring, position)
+
+  lifted = survey.working.map(success => lesson.differences(position, success.ring).size)
+  best = lifted.find_min_by(count => count) else panic("every puzzle has a valid ring")
+  prove every goal: Board {
+    if board.solves(goal, position) { lifted[best] <= board.pieces_lost(position, goal) }
+  } by {
+    at = survey.working.find_where(success => numerators.stands_for(success.ring, goal, position))
+      else 0
+    board.sparing_loses_no_more(survey.working[at].ring, position, goal)
+  }
+
+  survey.working[best]
+}
+
 fn choice_of(chosen: Success, survey: Survey, position: Board) -> Choice {
+  proved require survey.is_exact(position), board.is_same_puzzle(position, chosen.ring)
+
   pieces = lesson.differences(position, position.cleared()).size
   lifted = lesson.differences(position, chosen.ring).size
   tied = survey.working
@@ -62,28 +111,72 @@ fn choice_of(chosen: Success, survey: Survey, position: Board) -> Choice {
   Choice { fraction: chosen.fraction, pieces, kept: pieces - lifted, tied, is_only }
 }
 
-fn place_tiles(edit current: Board, fraction: Ratio, edit steps: List<Step>) {
-  working = fraction.divide(current.base, current.size())
+// The steps from a part of the fraction's ring to the whole of it.
+fn divide_out(kept: Board, fraction: Ratio, ring: Board) -> List<Step> {
+  proved require board.leads_to(kept, ring), fraction.repeats(ring.base, board.ring_of(ring))
+  claim never panics except ["deep recursion"]
+  claim every step in result { adds_to(step, kept) }
+  claim result.last() is some(last) and last.point is :solved and last.after == ring
+
+  working = fraction.divide(ring.base, ring.size())
+  proof long_division.a_division_follows_the_ring(
+    working,
+    fraction,
+    ring.base,
+    board.ring_of(ring),
+    ring.size(),
+  )
+
+  var steps = List<Step>(), current = kept
   for seat, digit in working.digits {
+    invariant board.is_part_of(kept, current) and board.is_part_of(current, ring)
+    invariant every done in 0..seat { current.seats[done] is not none }
+    invariant every step in steps { adds_to(step, kept) }
+
+    proof objections.a_goal_is_supplied(current, ring, seat)
     before = copy current
     if not current.place(seat, digit) { panic("what's on the ring is part of this fraction's") }
 
     (remainder, next) = (working.remainders[seat], working.remainders[seat + 1])
     steps.push(made(:tile(Line { fraction, seat, remainder, digit, next }), before, current))
   }
-}
 
-fn place_pointers(edit current: Board, fraction: Ratio, ring: Board, edit steps: List<Step>) {
   for at, row in ring.rows {
+    invariant board.is_part_of(kept, current) and board.is_part_of(current, ring)
+    invariant current.seats == ring.seats
+      and every done in 0..at { current.rows[done] == ring.rows[done] }
+    invariant every step in steps { adds_to(step, kept) }
+
     start = row.start else panic("a valid ring has every pointer")
     before = copy current
     _ = current.point(at, start)  // A bolted pointer is there already.
     steps.push(made(:pointer(fraction, at, start), before, current))
   }
+
+  steps.push(Step { point: :solved, before: current, after: current })
+  steps
 }
 
 fn said(take point: Point, position: Board) -> Step { made(point, position, position) }
 
 fn made(take point: Point, before: Board, after: Board) -> Step {
   Step { point: :by_division(point), before, after }
+}
+
+// The ring is valid, and no valid ring lacks fewer of the player's tiles and pointers.
+pub spec fn is_nearest(ring: Board, position: Board) -> Bool {
+  board.solves(ring, position) and every goal: Board {
+    if board.solves(goal, position) {
+      board.pieces_lost(position, ring) <= board.pieces_lost(position, goal)
+    }
+  }
+}
+
+spec fn is_true(step: Step, position: Board, ring: Board) -> Bool {
+  board.spares(step.after, position, ring)
+    and if step.point is :by_division(:numerators(survey)) { survey.is_exact(position) }
+}
+
+spec fn adds_to(step: Step, kept: Board) -> Bool {
+  board.is_part_of(kept, step.after) and step.point is not :by_division(:numerators(_))
 }

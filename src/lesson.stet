@@ -162,9 +162,11 @@ fn fewest_mistakes(position: Board) -> List<Move> {
 pub fn differences(position: Board, solution: Board) -> List<Move> {
   proved require board.is_same_puzzle(position, solution)
   claim are_differences(result, position, solution)
+  claim result.size == board.pieces_lost(position, solution)
 
   var moves = List<Move>()
   for seat, place in position.seats {
+    invariant moves.size == board.tiles_lost(position, solution, seat)
     invariant every move: Move {
       moves.has(move)
         == (move is :tile(done, _) and done < seat and is_mistake(move, position, solution))
@@ -174,6 +176,9 @@ pub fn differences(position: Board, solution: Board) -> List<Move> {
   }
 
   for at, row in position.rows {
+    invariant moves.size
+      == board.tiles_lost(position, solution, position.size())
+        + board.pointers_lost(position, solution, at)
     invariant every move: Move {
       moves.has(move)
         == (not (move is :pointer(later, _) and later >= at)
@@ -194,8 +199,20 @@ pub fn without(take position: Board, moves: [Move]) -> Board {
     }
   }
 
+  claim every goal: Board {
+    if board.is_same_puzzle(old position, goal) and are_differences(moves, old position, goal) {
+      board.spares(result, old position, goal)
+    }
+  }
+
   for at, move in moves {
     invariant board.is_part_of(position, old position)
+    invariant every goal: Board {
+      if board.is_same_puzzle(old position, goal) and are_differences(moves, old position, goal) {
+        board.spares(position, old position, goal)
+      }
+    }
+
     invariant every done in moves[..at] {
       match done {
         :tile(seat, _) => seat < position.size() and position.seats[seat] is none
@@ -264,10 +281,10 @@ pub spec fn ends_in_a_goal(position: Board, steps: [Step]) -> Bool {
   steps.last() is some(last) and last.point is :solved and board.leads_to(position, last.after)
 }
 
-spec fn is_mistake(move: Move, position: Board, goal: Board) -> Bool {
+pub spec fn is_mistake(move: Move, position: Board, goal: Board) -> Bool {
   reasoning.has(position, move) and not reasoning.has(goal, move)
 }
 
-spec fn are_differences(moves: [Move], position: Board, goal: Board) -> Bool {
+pub spec fn are_differences(moves: [Move], position: Board, goal: Board) -> Bool {
   every move: Move { moves.has(move) == is_mistake(move, position, goal) }
 }

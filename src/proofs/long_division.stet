@@ -110,3 +110,14 @@ pub proof fn a_remainder_marks_a_product(
     == (read_from(times.base, ring, seat) - times.multiplier * value(times.base, ring))
       * fraction.denominator.value()
 }
+
+pub proof fn an_equal_fraction_repeats(one: Ratio, other: Ratio, base: Base, ring: [Digit]) {
+  require one.repeats(base, ring)
+  require other.numerator.value() * one.denominator.value()
+    == one.numerator.value() * other.denominator.value()
+  claim other.repeats(base, ring)
+
+  prove one.denominator.value() * (
+    value(base, ring) * other.denominator.value() - other.numerator.value() * nines(base, ring.size)
+  ) == 0
+}
