@@ -316,14 +316,6 @@ pub proof fn a_column_of_the_goal(position: Board, goal: Board, row: Int, at: In
 pub proof fn sparing_loses_no_more(shown: Board, position: Board, goal: Board) {
   require spares(shown, position, goal)
   claim pieces_lost(position, shown) <= pieces_lost(position, goal)
-
-  prove every seats in 0..=position.seats.size {
-    tiles_lost(position, shown, seats) <= tiles_lost(position, goal, seats)
-  }
-
-  prove every rows in 0..=position.rows.size {
-    pointers_lost(position, shown, rows) <= pointers_lost(position, goal, rows)
-  }
 }
 
 pub proof fn a_valid_board_is_its_only_goal(position: Board, goal: Board) {

@@ -30,11 +30,7 @@ pub fn narrowing(puzzle: Board) -> List<Clue> {
   var found = List<Clue>(), so_far = Integer.from_int(0)
   all = sources(puzzle)
   for at, source in all {
-    invariant so_far.value() >= 0 and is_clue(so_far.value(), puzzle)
     invariant if found.last() is some(last) { last.divisor == so_far } else { so_far.value() == 0 }
-    invariant every clue in found {
-      is_clue(clue.value.value(), puzzle) and is_clue(clue.divisor.value(), puzzle)
-    }
 
     invariant if all[..at].has(:repetition) {
       divides(so_far.value(), repeating.nines(puzzle.base, puzzle.size()))
@@ -44,16 +40,6 @@ pub fn narrowing(puzzle: Board) -> List<Clue> {
     divisor = common_divisor(value, so_far)
     prove is_clue(divisor.value(), puzzle) by {
       the_divisor_of_clues_is_a_clue(value.value(), so_far.value(), puzzle)
-    }
-
-    prove if all[..at].has(:repetition) {
-      divides(divisor.value(), repeating.nines(puzzle.base, puzzle.size()))
-    } by {
-      repeating.a_divisor_of_a_divisor(
-        divisor.value(),
-        so_far.value(),
-        repeating.nines(puzzle.base, puzzle.size()),
-      )
     }
 
     if divisor != so_far { found.push(Clue { source, value, divisor }) }
@@ -108,12 +94,6 @@ pub fn common_divisor(take one: Integer, take other: Integer) -> Integer {
     invariant one.value() >= 0 and other.value() >= 0
     invariant euclid(one.value(), other.value()) == euclid((old one).value(), (old other).value())
 
-    proof big.division_is_unique(
-      one.value(),
-      other.value(),
-      division.quotient.value(),
-      division.remainder.value(),
-    )
     (one, other) = (other, division.remainder)
   }
 

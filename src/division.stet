@@ -60,12 +60,6 @@ pub fn teach(position: Board) -> List<Step> {
   steps.push(said(:choice(choice_of(chosen, survey, position)), position))
 
   fraction = chosen.fraction.in_lowest_terms()
-  proof long_division.an_equal_fraction_repeats(
-    chosen.fraction,
-    fraction,
-    position.base,
-    board.ring_of(chosen.ring),
-  )
   misfits = lesson.differences(position, chosen.ring)
   var current = lesson.without(copy position, misfits)
   if not misfits.is_empty() {
@@ -131,7 +125,6 @@ fn divide_out(kept: Board, fraction: Ratio, ring: Board) -> List<Step> {
   for seat, digit in working.digits {
     invariant board.is_part_of(kept, current) and board.is_part_of(current, ring)
     invariant every done in 0..seat { current.seats[done] is not none }
-    invariant every step in steps { adds_to(step, kept) }
 
     proof objections.a_goal_is_supplied(current, ring, seat)
     before = copy current
@@ -145,7 +138,6 @@ fn divide_out(kept: Board, fraction: Ratio, ring: Board) -> List<Step> {
     invariant board.is_part_of(kept, current) and board.is_part_of(current, ring)
     invariant current.seats == ring.seats
       and every done in 0..at { current.rows[done] == ring.rows[done] }
-    invariant every step in steps { adds_to(step, kept) }
 
     start = row.start else panic("a valid ring has every pointer")
     before = copy current

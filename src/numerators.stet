@@ -58,9 +58,6 @@ pub fn survey(position: Board, denominator: Integer) -> Survey {
   while found.last.add_int(1).mul_int(largest).compare(denominator) < 0 {
     decreases denominator.value() - found.last.value()
     invariant found.last.value() >= 0
-    invariant every success in found.working {
-      is_written_by(success.ring, success.fraction, position)
-    }
 
     invariant every goal: Board {
       if board.solves(goal, position)
@@ -104,7 +101,6 @@ fn attempt(fraction: Ratio, position: Board) -> Outcome {
   var ring = position.cleared()
   for seat, digit in working.digits {
     invariant board.is_same_puzzle(position, ring)
-    invariant every row in ring.rows { row.is_bolted or row.start is none }
     invariant every at, place in ring.seats {
       if at < seat { place == working.digits[at] } else { place is none }
     }

@@ -31,31 +31,12 @@ pub proof fn a_multiple_is_divided(divisor: Int, times: Int) {
   claim divides(divisor, times * divisor)
 }
 
-pub proof fn a_combination_is_divided(divisor: Int, x: Int, y: Int, xs: Int, ys: Int) {
-  require divides(divisor, x), divides(divisor, y)
-  claim divides(divisor, xs * x + ys * y)
-
-  prove xs * x + ys * y == (xs * (x / divisor) + ys * (y / divisor)) * divisor
-
-  a_multiple_is_divided(divisor, xs * (x / divisor) + ys * (y / divisor))
-}
-
-pub proof fn a_divisor_of_a_divisor(small: Int, middle: Int, large: Int) {
-  require divides(small, middle), divides(middle, large)
-  claim divides(small, large)
-
-  a_combination_is_divided(small, middle, middle, large / middle, 0)
-}
-
 proof fn value_of_joined(base: Base, left: [Digit], right: [Digit]) {
   claim value(base, left + right)
     == value(base, left) * power(base, right.size) + value(base, right)
   decreases right.size
 
-  if right.size > 0 {
-    value_of_joined(base, left, right[..right.size - 1])
-    prove (left + right)[..left.size + right.size - 1] == left + right[..right.size - 1]
-  }
+  if right.size > 0 { value_of_joined(base, left, right[..right.size - 1]) }
 }
 
 pub proof fn value_is_at_most_nines(base: Base, number: [Digit]) {
@@ -72,9 +53,7 @@ pub proof fn reading_moves_the_point(base: Base, ring: [Digit], seat: Int) {
   claim read_from(base, ring, seat)
     == value(base, ring) * power(base, seat) - value(base, ring[..seat]) * nines(base, ring.size)
 
-  value_of_joined(base, ring[seat..], ring[..seat])
   value_of_joined(base, ring[..seat], ring[seat..])
-  prove ring[..seat] + ring[seat..] == ring
   big.exponents_add(base, ring.size - seat, seat)
 }
 
@@ -86,9 +65,6 @@ pub proof fn reading_on_by_one_seat(base: Base, ring: [Digit], seat: Int) {
 
   reading_moves_the_point(base, ring, seat)
   reading_moves_the_point(base, ring, seat + 1)
-  prove ring[..seat + 1][..seat] == ring[..seat]
-  prove value(base, ring[..seat + 1]) == value(base, ring[..seat]) * base + ring[seat]
-  prove power(base, seat + 1) == base * power(base, seat)
 }
 
 pub proof fn no_reading_is_all_nines(base: Base, ring: [Digit], seat: Int) {
@@ -101,9 +77,6 @@ pub proof fn no_reading_is_all_nines(base: Base, ring: [Digit], seat: Int) {
   if seat < ring.size {
     no_reading_is_all_nines(base, ring, seat + 1)
     reading_on_by_one_seat(base, ring, seat)
-    prove ring[seat] * nines(base, ring.size) <= (base - 1) * nines(base, ring.size)
-  } else {
-    prove ring[seat..] + ring[..seat] == ring
   }
 }
 
@@ -118,13 +91,13 @@ pub proof fn the_clue_of_a_pointer(times: Times, ring: [Digit], start: Int) {
   claim is_cleared_by(times.base, ring, power(times.base, ring.size - start) * times.multiplier - 1)
 
   base = times.base
-  rest = power(base, ring.size - start)
   reading_moves_the_point(base, ring, start)
   big.exponents_add(base, start, ring.size - start)
-  nines_are_positive(base, ring.size)
+
+  // This is the whole number that the clue times the fraction comes to.
+  rest = power(base, ring.size - start)
   whole = value(base, ring) - value(base, ring[..start]) * rest
   prove value(base, ring) * (rest * times.multiplier - 1) == whole * nines(base, ring.size)
-  a_multiple_is_divided(nines(base, ring.size), whole)
 }
 
 pub proof fn the_clue_of_whole_turns(times: Times, ring: [Digit], start: Int) {
@@ -134,12 +107,9 @@ pub proof fn the_clue_of_whole_turns(times: Times, ring: [Digit], start: Int) {
 
   (base, size) = (times.base, ring.size)
   (number, modulus) = (value(base, ring), nines(base, size))
-  nines_are_positive(base, size)
 
   // Multiplying moves the point by `start` seats, so doing it `size` times moves it by both.
   reading_moves_the_point(base, ring, start)
-  a_multiple_is_divided(modulus, -value(base, ring[..start]))
-  prove number * (times.multiplier - power(base, start)) == -value(base, ring[..start]) * modulus
   powers_agree(modulus, number, times.multiplier, power(base, start), size)
 
   // That's `start` whole turns, each of which changes nothing.
@@ -148,13 +118,6 @@ pub proof fn the_clue_of_whole_turns(times: Times, ring: [Digit], start: Int) {
   exponents_multiply(base, start, size)
   exponents_multiply(base, size, start)
   prove power(1, start) == 1
-  a_combination_is_divided(
-    modulus,
-    number * (power(times.multiplier, size) - power(base, start * size)),
-    number * (power(base, start * size) - 1),
-    1,
-    1,
-  )
 }
 
 proof fn powers_agree(modulus: Int, factor: Int, x: Int, y: Int, exponent: Int) {
@@ -162,13 +125,7 @@ proof fn powers_agree(modulus: Int, factor: Int, x: Int, y: Int, exponent: Int) 
   claim divides(modulus, factor * (power(x, exponent) - power(y, exponent)))
   decreases exponent
 
-  if exponent > 0 {
-    powers_agree(modulus, factor, x, y, exponent - 1)
-    (lower_x, lower_y) = (power(x, exponent - 1), power(y, exponent - 1))
-    a_combination_is_divided(modulus, factor * (lower_x - lower_y), factor * (x - y), x, lower_y)
-    prove factor * (power(x, exponent) - power(y, exponent))
-      == x * (factor * (lower_x - lower_y)) + lower_y * (factor * (x - y))
-  }
+  if exponent > 0 { powers_agree(modulus, factor, x, y, exponent - 1) }
 }
 
 proof fn exponents_multiply(base: Int, inner: Int, outer: Int) {

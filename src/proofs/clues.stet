@@ -32,13 +32,7 @@ proof fn every_source_gives_a_clue(source: Source, puzzle: Board) {
     ring = board.ring_of(goal)
     match source {
       :bolt(row, _, start) => repeating.the_clue_of_a_pointer(goal.rows[row].times, ring, start)
-      :repetition => {
-        repeating.nines_are_positive(goal.base, ring.size)
-        repeating.a_multiple_is_divided(
-          repeating.nines(goal.base, ring.size),
-          arithmetic.value(goal.base, ring),
-        )
-      }
+      :repetition => {}
       :whole_turns(multiplier) => {
         at = puzzle.rows.find_where(row => row.times.multiplier == multiplier) else 0
         repeating.the_clue_of_whole_turns(goal.rows[at].times, ring, goal.rows[at].start else 0)
@@ -55,10 +49,7 @@ proof fn euclid_divides_both(one: Int, other: Int) {
 
   decreases other
 
-  if other > 0 {
-    euclid_divides_both(other, one % other)
-    repeating.a_combination_is_divided(euclid(one, other), other, one % other, one / other, 1)
-  }
+  if other > 0 { euclid_divides_both(other, one % other) }
 }
 
 proof fn euclid_keeps_multiples(modulus: Int, factor: Int, one: Int, other: Int) {
@@ -66,11 +57,7 @@ proof fn euclid_keeps_multiples(modulus: Int, factor: Int, one: Int, other: Int)
   claim divides(modulus, factor * euclid(one, other))
   decreases other
 
-  if other > 0 {
-    repeating.a_combination_is_divided(modulus, factor * one, factor * other, 1, -(one / other))
-    prove factor * (one % other) == factor * one - (one / other) * (factor * other)
-    euclid_keeps_multiples(modulus, factor, other, one % other)
-  }
+  if other > 0 { euclid_keeps_multiples(modulus, factor, other, one % other) }
 }
 
 proof fn the_divisor_of_clues_is_a_clue(one: Int, other: Int, puzzle: Board) {

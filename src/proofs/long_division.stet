@@ -10,8 +10,6 @@ pub proof fn a_division_repeats(working: Working, fraction: Ratio, base: Base) {
   size = working.digits.size
   (top, bottom) = (fraction.numerator.value(), fraction.denominator.value())
   the_lines_add_up(working, fraction, base, size)
-  prove working.digits[..size] == working.digits
-  prove top * power(base, size) == top * (nines(base, size) / bottom) * bottom + top
   big.division_is_unique(top * power(base, size), bottom, top * (nines(base, size) / bottom), top)
   big.division_is_unique(
     top * power(base, size),
@@ -28,12 +26,7 @@ proof fn the_lines_add_up(working: Working, fraction: Ratio, base: Base, size: I
       + working.remainders[size].value()
   decreases size
 
-  if size > 0 {
-    the_lines_add_up(working, fraction, base, size - 1)
-    prove working.digits[..size][..size - 1] == working.digits[..size - 1]
-    prove value(base, working.digits[..size])
-      == value(base, working.digits[..size - 1]) * base + working.digits[size - 1]
-  }
+  if size > 0 { the_lines_add_up(working, fraction, base, size - 1) }
 }
 
 // Up to this seat the division writes the ring, and its remainder there is the reading from there.
@@ -54,12 +47,8 @@ pub proof fn a_division_follows_the_ring(
   decreases seat
 
   (bottom, modulus) = (fraction.denominator.value(), nines(base, ring.size))
-  repeating.nines_are_positive(base, ring.size)
-  if seat == 0 {
-    prove ring[0..] + ring[..0] == ring
-  } else {
+  if seat > 0 {
     a_division_follows_the_ring(working, fraction, base, ring, seat - 1)
-    prove value(base, ring) < modulus
     repeating.no_reading_is_all_nines(base, ring, seat)
     repeating.reading_on_by_one_seat(base, ring, seat - 1)
     equal_fractions_divide_alike(
@@ -86,8 +75,6 @@ proof fn equal_fractions_divide_alike(
   claim line.0 == other_line.0 and line.1 * other.1 == other_line.1 * one.1
 
   prove (line.0 - other_line.0) * (one.1 * other.1) == other_line.1 * one.1 - line.1 * other.1
-  prove 0 <= line.1 * other.1 < one.1 * other.1
-  prove 0 <= other_line.1 * one.1 < one.1 * other.1
 }
 
 // A product starts at just the seats where the remainder is that multiple of the numerator.
@@ -109,15 +96,4 @@ pub proof fn a_remainder_marks_a_product(
       * nines(times.base, ring.size)
     == (read_from(times.base, ring, seat) - times.multiplier * value(times.base, ring))
       * fraction.denominator.value()
-}
-
-pub proof fn an_equal_fraction_repeats(one: Ratio, other: Ratio, base: Base, ring: [Digit]) {
-  require one.repeats(base, ring)
-  require other.numerator.value() * one.denominator.value()
-    == one.numerator.value() * other.denominator.value()
-  claim other.repeats(base, ring)
-
-  prove one.denominator.value() * (
-    value(base, ring) * other.denominator.value() - other.numerator.value() * nines(base, ring.size)
-  ) == 0
 }

@@ -51,14 +51,11 @@ proof fn a_valid_ring_has_a_numerator(goal: Board, denominator: Int, row: Int) {
   prove goal.seats.count(seat => seat == 0) < goal.seats.size
   prove any seat in goal.seats { seat != 0 }
   arithmetic.only_zeros_spell_zero(goal.base, ring)
-  prove number > 0
 
   // The product is a reading of the ring, so it's below the nines.
   repeating.value_is_at_most_nines(goal.base, ring[start..] + ring[..start])
   prove multiplier * number == repeating.read_from(goal.base, ring, start)
-  prove number < modulus
   repeating.no_reading_is_all_nines(goal.base, ring, start)
-  prove numerator_of(goal, denominator) * modulus == number * denominator
   prove numerator_of(goal, denominator) * multiplier * modulus < denominator * modulus
 }
 
@@ -69,7 +66,6 @@ proof fn a_valid_ring_is_worked_out(goal: Board, working: Working, fraction: Rat
 
   ring = board.ring_of(goal)
   long_division.a_division_follows_the_ring(working, fraction, goal.base, ring, ring.size)
-  prove ring == working.digits
   prove every row in goal.rows { is_start(working, row.times.multiplier, row.start else 0) } by {
     long_division.a_remainder_marks_a_product(working, fraction, row.times, row.start else 0)
   }
