@@ -35,9 +35,14 @@ terminal of at least 80×24.
 | ↑ ↓, Space | Choose a product, and place or lift its pointer |
 | < > | Turn all the tiles by one seat |
 | t | Teach the chain of reasoning from where you are, a step at a time. Enter keeps the board that's shown, and Esc goes back to yours |
+| / | Teach how to find the ring by long division, with no guessing. The keys are those of t's lesson, and Tab passes over the rest of the division |
 | u, r | Undo, and clear the ring |
 | n | Find a new ring: short, medium, long or epic, in any base |
 | ?, q | Help, and quit |
+
+Every ring is what repeats in a fraction, as 076923 does in 1/13. The lesson on `/` works out the
+denominator from the puzzle, tries each numerator, takes the one whose ring keeps the most of what
+you've placed, and divides it out. Its sums are decimal in every base.
 
 If your ring is half-finished, quitting or starting a new one asks first. y goes ahead, and any other
 key goes back. Ctrl-C always quits at once.
@@ -64,12 +69,18 @@ means that one out of sight has ✗, and ≠ that the worst has ≠.
   moves every tile by one seat, and no pointer. Clearing leaves only a bolted pointer. Nothing that
   you do to a puzzle, not even undo or keeping a lesson's board, changes its set of tiles or its
   products, or moves a bolted pointer.
-- The teacher never rules out something that would work, for any tiles, multipliers and bolts. Of
+- t's teacher never rules out something that would work, for any tiles, multipliers and bolts. Of
   the valid rings that a step's board could become, all have what the step places as certain, none
   has an answer that it rejects or a guess that it gives up, and at a dead end there are none.
-- From any position of a puzzle that can be solved, the lesson ends, and in a valid ring. If what
+- From any position of a puzzle that can be solved, t's lesson ends, and in a valid ring. If what
   you've placed is part of a valid ring, the lesson ends in one that has all of it. Working out the
   lesson can't panic, unless it runs out of stack.
+- In the lesson in long division, each clue and each common divisor, times the fraction of any valid
+  ring, is a whole number. Each numerator that it finds to work writes a valid ring, and every valid
+  ring's tiles are written by one of them. That the words list just those numerators is only tested.
+- From any position of a puzzle that can be solved, that lesson ends, and in a valid ring. No valid
+  ring lacks fewer of your tiles and pointers, and no step lifts one that this ring has. Working out
+  the lesson can't panic, unless it runs out of stack.
 - While your ring is half-finished, q asks. No key that the game handles quits or deals another
   puzzle, except a y to the question about doing that. Any other key takes the question away and
   changes nothing else: not your board, cursor, undo, lesson step or menu choice, nor what's dealt
@@ -89,9 +100,13 @@ check is only tested.
   deals a puzzle of each kind in the menu, with the right size and bolt, and with a lesson that
   wastes at most 12 steps. In each kind, three runs deal all the same sets of tiles before any
   repeats. The menu's ranges of seats run from the fewest that a run deals to the most.
-- **The shape of a lesson:** that each step follows from the last and lists the guesses that it rests
+- **The shape of t's lesson:** that each step follows from the last and lists the guesses that it rests
   on, and that the fewest tiles and pointers are taken back.
-- **The words.** Tests read the teacher's and the commentary's sentences back, and check their sums,
+- **The steps of the lesson in long division:** which clues get one, the reasons that numerators
+  fail, how ties are broken, lowest terms, and each line's sum. Tests compare what it says with a
+  plain model, on sampled positions of every kind of puzzle. No puzzle that could be dealt has a
+  denominator over 32767, and test/run.py times the lesson on one that has that.
+- **The words.** Tests read t's teacher's and the commentary's sentences back, and check their sums,
   carries, seats, reasons and fractions against a plain model. They use sampled positions of every
   kind of puzzle, and for the commentary, every way to lay out one ring of four seats.
 - **The drawing.** Tests read the screen back, and compare its tiles, pointers, digits, leading
@@ -106,8 +121,9 @@ check is only tested.
 |-|-|
 | digits, arithmetic, columns, board | The rules, with their proofs |
 | objections, reasoning, lesson | What can be deduced, and the chain that's taught. proofs/ has the lemmas for objections |
+| clues, long_division, numerators, division | The lesson in long division. repeating and proofs/ have its lemmas |
 | fractions, finder | New rings |
 | game, walkthrough, menu, app | What the keys change |
-| words, commentary, teacher, help | What's said |
+| words, commentary, teacher, division_words, help | What's said |
 | scene, ring_view, sums_view, view, main | The screen |
-| model, reading, screen, helpers (.tests only) | The plain model, the readers of sentences and screens, and sample positions |
+| model, division_model, reading, screen, helpers (.tests only) | The plain models, the readers of sentences and screens, and sample positions |
