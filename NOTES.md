@@ -1,7 +1,10 @@
 # Notes
 
 ## Open questions about the spec
-None.
+- **What should `w` do with a digit that the tray has no tile for?** The ticket says that it writes
+  each digit that's shown, but rule 3 outranks that. So it leaves that seat empty, writes the rest,
+  and says what typing that digit would, such as "This puzzle has no 1 tile". It works from the units
+  leftward, which decides who gets the last tile of a digit, and which missing digit is named.
 
 ## Rules that must always hold
 1. Every valid ring is accepted, whether or not it's the one the program had in mind, and no other
@@ -19,6 +22,10 @@ None.
 9. In the lesson in long division, the numerators that are said to work give every valid ring of my
    puzzle, and no other.
 10. From any position, that lesson ends in a valid ring, and lifts as few of my pieces as possible.
+11. `w` never lifts, moves or replaces a tile or a pointer that's on the ring.
+12. If what I've placed is part of a valid ring, it's still part of that ring after `w`.
+13. One `u` takes back all that a press of `w` wrote, and a press that writes nothing adds nothing to
+    undo.
 
 ## Other rules that a player would notice
 - A "possible carry" is any that the multiplier can ever produce, whatever tiles are on the ring. A
@@ -48,6 +55,16 @@ None.
 - A paste places nothing. In play, it says that pasting isn't supported, until my next key. On any
   other screen, at a question or in a window that's too small, it's ignored.
 - Nothing is saved.
+
+### Writing a product's worked digits
+- In play, `w` puts each digit that's shown under a column of the chosen product, in sight or not, on
+  the empty seat that the column's answer is read from. In a lesson or the menu it does nothing.
+- A first column that spills shows ✗ or ≠ and no digit, so nothing is written for it.
+- Digits that appear because of the new tiles wait for the next press.
+- It follows my tiles and the pointer, bolted or not, even where they lead to no valid ring.
+- The cursor, the way that it's heading and the chosen product stay as they were.
+- Without the pointer it says "Place the pointer of N×3 first". With it, but with no digit under any
+  column, it says "N×3 has no digits to write", even on a solved ring. Both go at any key.
 
 ### The lesson in long division
 `/` opens it in play, even on a solved ring, with no noticeable pause. It finds the fraction from the
