@@ -105,6 +105,14 @@ pub fn Column.mark(self, times: Times) -> Mark {
   if @top is not none and @answer is not none and @carry.is_known() { :works } else { :open }
 }
 
+// What the multiplication gives for an answer that's still missing. It's shown under the column,
+// unless a bad mark takes its place.
+pub fn Column.worked_digit(self, times: Times) -> Digit? {
+  top = try @top
+  if @answer is not none or not @carry.is_known() or @mark(times) != :open { return none }
+  times.written(top, @carry.low)
+}
+
 // The one carry that would make a column with both its digits work.
 pub fn Column.needed_carry(self, times: Times) -> Digit? {
   claim every carry in 0..times.base {

@@ -60,3 +60,18 @@ test "the carry that a column needs" {
   // The first column is like the second, except that it mustn't carry.
   expect needs == [none, some(2), none, none, none]
 }
+
+fn worked(top: Str, answer: Str = "......") -> List<Digit?> {
+  columns(triple, partial(top), partial(answer)).map(column => column.worked_digit(triple))
+}
+
+test "a digit is worked out once its carry is settled, until the answer has a tile" {
+  expect worked("....57") == partial("....71")
+  expect worked("14.3..") == partial("4.....")
+  expect worked("....57", each(".....1", ".....2")) == partial("....7.")
+}
+
+test "a first column that spills has no worked digit" {
+  expect worked(each("41....", "34....")) == partial("......")
+  expect worked("31....") == partial("9.....")
+}

@@ -81,12 +81,11 @@ fn draw_product(edit frame: Frame, shown: Scene, window: Window, row: Size, top:
     style = Style { ..scene.row_style(row), bold: true, reverse: is_current }
     put_digit(edit frame, cell, top + 1, column.answer, style)
 
-    (symbol, mark_style) = mark_look(column.mark(times))
-    if column.answer is none and column.top is some(digit) and column.carry.is_known() {
-      // What the multiplication gives, for the player to find on the ring.
-      frame.put(cell, top + 2, digits.glyph(times.written(digit, column.carry.low)), scene.faint)
+    if column.worked_digit(times) is some(digit) {
+      frame.put(cell, top + 2, digits.glyph(digit), scene.faint)
     }
 
+    (symbol, mark_style) = mark_look(column.mark(times))
     if symbol != " " { frame.put(cell, top + 2, symbol, mark_style) }
   }
 
