@@ -149,6 +149,25 @@ pub fn Board.columns(self, row: Size) -> List<Column> {
   columns.columns(@rows[row].times, @seats, @answer(row))
 }
 
+// Puts each of a row's worked digits on the seat that its answer is read from, from the units
+// leftward. Any that the tray has no tile for are passed over, and the first of those is returned.
+pub fn Board.write_digits(edit self, row: Size) -> Digit? {
+  require row < @rows.size, @rows[row].start is not none
+
+  start = @rows[row].start else panic("the pointer is placed")
+  times = @rows[row].times
+  shown = @columns(row)  // The new tiles may settle more digits, but those have to wait.
+
+  var lacking: Digit? = none
+  for at, column in reverse shown {
+    digit = column.worked_digit(times) else continue
+    is_placed = @place(@seat_under(at, start), digit)
+    if not is_placed and lacking is none { lacking = digit }
+  }
+
+  lacking
+}
+
 // The ring's digits, if it's full.
 pub fn Board.ring(self) -> List<Digit>? {
   claim (result is none) == @seats.has(none)

@@ -47,3 +47,22 @@ test "a bolted pointer stays through everything" {
   expect not board.point(0, 2) and not board.point(0, none)
   expect laid(board, "142857", [5, 2]).cleared() == empty
 }
+
+test "worked digits are written from the pointer on, and those that they settle have to wait" {
+  var board = laid(sevenths(), "....57", [2])
+  expect board.write_digits(0) is none and board.seats == partial("14..57")
+  expect board.write_digits(0) is none and board.seats == partial("142.57")
+}
+
+test "a digit with no tile in the tray is passed over, and the rest are written" {
+  // 2 × 28 is 56, and 2 × 15 is 30.
+  (seats, lacking, written) = each(("....28", 6, "5...28"), ("....15", 0, "....15"))
+  var board = laid(sevenths(), seats, [2])
+  expect board.write_digits(0) == lacking and board.seats == partial(written)
+}
+
+test "the last tile of a digit goes to the column that's nearer the units" {
+  // 2 × 11 is 22, but there's only one 2.
+  var board = laid(puzzle(10, "1123", [2]), "..11", [2])
+  expect board.write_digits(0) == 2 and board.seats == partial(".211")
+}
