@@ -99,8 +99,8 @@ pub fn App.handle(edit self, event: Event, has_room: Bool) -> Bool {
 
   if not has_room and key is not some(:char('q')) { return false }
 
-  // This message goes even at a key with a modifier, which `press` never sees.
-  if @game.refusal is some(:pasted) { @game.refusal = none }
+  // These messages go even at a key with a modifier, which `press` never sees.
+  if @game.refusal is some(:pasted | :no_pointer | :no_digits) { @game.refusal = none }
   key is some(pressed) and @press(pressed)
 }
 
@@ -147,6 +147,7 @@ fn App.press_in_play(edit self, key: Key) -> Bool {
     :down | :tab => @game.choose_row(1)
     :up => @game.choose_row(-1)
     :char(' ') => @game.toggle_pointer()
+    :char('w') => @game.write_digits()
     :backspace | :delete | :char('x') => @game.lift()
     :char('>' | '.') => @game.turn(:clockwise)
     :char('<' | ',') => @game.turn(:anticlockwise)

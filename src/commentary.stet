@@ -10,7 +10,7 @@ import ./words { Passage }
 pub fn on_game(played: Game) -> Passage {
   position = played.board
   if played.refusal is some(refusal) {
-    return Passage { heading: on_refusal(refusal, position), lines: [], tone: :doubtful }
+    return Passage { heading: on_refusal(refusal, played), lines: [], tone: :doubtful }
   }
 
   if position.is_solved() { return on_solution(position) }
@@ -24,12 +24,15 @@ pub fn on_game(played: Game) -> Passage {
   passage
 }
 
-fn on_refusal(refusal: Refusal, position: Board) -> Text {
+fn on_refusal(refusal: Refusal, played: Game) -> Text {
+  position = played.board
   match refusal {
     :not_in_base(digit) => "{glyph(digit)} isn't a digit in base {position.base}"
     :no_such_tile(digit) => "This puzzle has no {glyph(digit)} tile"
     :all_placed(digit) => "Every {glyph(digit)} is on the ring. Backspace lifts a tile"
     :bolted => "That pointer is bolted down. ↑ and ↓ choose another"
+    :no_pointer => "Place the pointer of {words.product(position, played.row)} first"
+    :no_digits => "{words.product(position, played.row)} has no digits to write"
     :no_undo => "There's nothing to undo"
     :pasted => "Pasting isn't supported. Type the tiles one at a time"
   }

@@ -7,6 +7,8 @@ pub type Refusal =
   | no_such_tile(Digit)
   | all_placed(Digit)
   | bolted
+  | no_pointer
+  | no_digits
   | no_undo
   | pasted
 
@@ -17,7 +19,7 @@ pub table Direction | step: Int {
 
 // After a tile is placed, the cursor carries on in `direction`, the way it was last moved. So N can
 // be typed from the left, or worked out from the units. `refusal` says why the last action did
-// nothing.
+// nothing, or left a digit unwritten.
 pub type Game {
   pub readonly board: Board,
   pub readonly cursor: Size = 0,
@@ -58,11 +60,31 @@ pub fn Game.place(edit self, digit: Digit) {
   if next.place(@cursor, digit) {
     @adopt(next)
     @move_cursor(@direction)
-  } else if digit >= @board.base {
-    @refusal = :not_in_base(digit)
   } else {
-    @refusal = if @board.tiles.has(digit) { :all_placed(digit) } else { :no_such_tile(digit) }
+    @refusal = why_tray_lacks(@board, digit)
   }
+}
+
+// Copies the digits under the chosen product onto the ring, as far as the tray allows.
+pub fn Game.write_digits(edit self) {
+  if @board.rows[@row].start is none {
+    @refusal = :no_pointer
+    return
+  }
+
+  var next = @board
+  if next.write_digits(@row) is some(lacking) {
+    @refusal = why_tray_lacks(next, lacking)
+  } else if next == @board {
+    @refusal = :no_digits
+  }
+
+  @adopt(next)
+}
+
+fn why_tray_lacks(position: Board, digit: Digit) -> Refusal {
+  if digit >= position.base { return :not_in_base(digit) }
+  if position.tiles.has(digit) { :all_placed(digit) } else { :no_such_tile(digit) }
 }
 
 pub fn Game.lift(edit self) {

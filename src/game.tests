@@ -26,7 +26,15 @@ test "a pointer is put down and picked up with the same action" {
   expect game.board.rows[1].start is none
 }
 
-type Action = place(Digit) | move(Direction) | choose | lift | point | turn(Direction) | clear
+type Action =
+  | place(Digit)
+  | move(Direction)
+  | choose
+  | lift
+  | point
+  | turn(Direction)
+  | clear
+  | write
 
 test "no tile is lost, and undo leads back through every position" (actions: List<Action>) {
   var game = Game.new(puzzle(10, "0112", [2, 3])), positions: List<Board> = [game.board]
@@ -39,6 +47,7 @@ test "no tile is lost, and undo leads back through every position" (actions: Lis
       :point => game.toggle_pointer()
       :turn(direction) => game.turn(direction)
       :clear => game.clear()
+      :write => game.write_digits()
     }
 
     var everything = game.board.seats.filter_map(seat => seat)
