@@ -1,4 +1,7 @@
+import random
+import ./finder { Length }
 import ./helpers { number, partial, puzzle }
+import ./model
 
 fn after_typing(text: Str, take game: Game = Game.new(puzzle(10, "142857", [2, 3]))) -> Game {
   for digit in number(text) { game.place(digit) }
@@ -62,4 +65,43 @@ test "no tile is lost, and undo leads back through every position" (actions: Lis
   }
 
   expect game.refusal == :no_undo
+}
+
+// What a player would do by hand: walk to the seat of each digit that's shown, and type it. Returns
+// the board, and the first message.
+fn copied_by_hand(position: Board, row: Size) -> (Board, Refusal?) {
+  if position.rows[row].start is none { return (position, :no_pointer) }
+  sums = model.sums(position, row)
+  if sums.all(sum => sum.digit_shown() is none) { return (position, :no_digits) }
+
+  var game = Game.new(position), first_refusal: Refusal? = none
+  for sum in reverse sums {
+    digit = sum.digit_shown() else continue
+    while sum.answer_seat != game.cursor { game.move_cursor(:anticlockwise) }
+    game.place(Digit(digit))
+    first_refusal = first_refusal else game.refusal
+  }
+
+  (game.board, first_refusal)
+}
+
+test "on every kind of puzzle, writing is the same as copying by hand, and is one undo" {
+  set_time_limit(120s)
+  base = each(6..=16)
+  dealt = helpers.deal(base, each(Length.all), seed: 700 + base) else return
+  var rng = random.new(base)
+  for round in 0..16 {
+    position = dealt.position(round % 4, edit rng)
+    var game = Game.new(position)
+    game.choose_row(rng.below(4))
+    game.move_cursor(Direction.all[rng.below(2)])
+    before = game
+
+    game.write_digits()
+    expect (game.board, game.refusal) == copied_by_hand(position, before.row)
+    expect (game.cursor, game.direction, game.row) == (before.cursor, before.direction, before.row)
+    expect game.past.size == Int(game.board != position)
+    game.undo()
+    expect game.board == position
+  }
 }

@@ -91,3 +91,12 @@ pub fn Sum.mark(self) -> Text {
 }
 
 pub fn Sum.is_bad(self) -> Bool { @mark() is "✗" | "≠" }
+
+// A column that's open shows the digit that it writes, once that's settled.
+pub fn Sum.digit_shown(self) -> Int? {
+  if @mark() == " " and @top is some(top) and @carries is [carry] {
+    return (@multiplier * top + carry) % @base
+  }
+
+  none
+}

@@ -253,13 +253,8 @@ fn needed_carry(sum: Sum) -> Int? {
   sum.any_carry().find_where(carry => sum.works_with([carry]))
 }
 
-// A column that's open shows the digit that it writes, once that's settled.
 fn mark_or_digit(sum: Sum) -> Text {
-  if sum.mark() == " " and sum.top is some(top) and sum.carries is [carry] {
-    return symbol((sum.multiplier * top + carry) % sum.base)
-  }
-
-  sum.mark()
+  if sum.digit_shown() is some(digit) { symbol(digit) } else { sum.mark() }
 }
 
 // A tile with a count under it stands for that many.

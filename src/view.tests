@@ -133,6 +133,7 @@ test "the lights run only around a solved ring" {
 fn key_for(choice: u8) -> Text {
   keys = [
     "0", "1", "2", "3", "4", "5", "f", " ", "\r", "\t", "x", "u", "r", ">", "t", "t", "n", "?", "/",
+    "w",
   ].map(key => Text(key)) + [up, down, left, right, end, escape].map(key => Text(key))
   keys[choice % keys.size]
 }
@@ -407,7 +408,7 @@ test "on every screen, each key but y goes back to just what was there" {
   var sitting = Sitting.new()
   before = sitting.press(keys)
   unusual: List<Text> = ["q", page_down, alt_y, "\x19", "\x1b[Z", "\x7f", "\x0c"]
-  for answer in unusual + List.filled_by(25, choice => key_for(u8(choice))) {
+  for answer in unusual + List.filled_by(26, choice => key_for(u8(choice))) {
     expect sitting.press(asking).contains(if asking == "q" { quit_question } else { ring_question })
     expect sitting.press(answer) == before and not sitting.session.has_quit()
   }
