@@ -34,19 +34,20 @@ const keys = [
   ("r", "clear the ring"),
   ("PgUp PgDn", "scroll the words"),
   ("n", "find a new ring"),
+  ("w", "write the digits under the chosen product onto the ring"),
 ]
 
 pub fn draw(edit frame: Frame) {
   frame.put(1, 0, "How to play", Style { bold: true })
-  for at, line in rules { frame.put(1, 2 + at, line, Style {}) }
+  for at, line in rules { frame.put(1, 1 + at, line, Style {}) }
 
   for at, (symbol, style, meaning) in marks {
-    frame.put(3, 9 + at, symbol, style)
-    frame.put(6, 9 + at, meaning, Style {})
+    frame.put(3, 8 + at, symbol, style)
+    frame.put(6, 8 + at, meaning, Style {})
   }
 
   for at, (key, action) in keys {
-    (column, line) = (3 + 38 * (at % 2), 15 + at / 2)
+    (column, line) = (3 + 38 * (at % 2), 14 + at / 2)
     frame.put(column, line, key, Style { bold: true })
     frame.put(column + 11, line, action, Style {})
   }

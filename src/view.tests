@@ -787,3 +787,17 @@ test "both of w's own messages go at any key, even one that does nothing" {
   keys = each("7", "z", "qn", page_down, ctrl_h, alt_y, "\x19")
   expect sitting.press(keys) == other.press("{before}{keys}")
 }
+
+test "the help names w, and none of it is covered or cut off" {
+  expect_says(screen_after("?"), [
+    "How to play",
+    "142857 × 3 = 428571.",
+    "A to F are the digits 10 to 15.",
+    "the column works",
+    "or else ≠ if one has ≠",
+    "move around the ring",
+    "w          write the digits under the chosen product onto the ring",
+    "the way you last moved it.",
+    "Esc back",
+  ])
+}
