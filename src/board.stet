@@ -153,6 +153,12 @@ pub fn Board.columns(self, row: Size) -> List<Column> {
 // leftward. Any that the tray has no tile for are passed over, and the first of those is returned.
 pub fn Board.write_digits(edit self, row: Size) -> Digit? {
   require row < @rows.size, @rows[row].start is not none
+  claim @rows == old @rows and is_part_of(old self, self)
+  claim every goal: Board {
+    if leads_to(old self, goal) { leads_to(self, goal) }
+  }
+
+  claim every at in 0..@size() { is_copied(old self, self, row, at) }
 
   start = @rows[row].start else panic("the pointer is placed")
   times = @rows[row].times
@@ -160,12 +166,44 @@ pub fn Board.write_digits(edit self, row: Size) -> Digit? {
 
   var lacking: Digit? = none
   for at, column in reverse shown {
+    invariant @rows == old @rows and is_part_of(old self, self)
+    invariant every goal: Board {
+      if leads_to(old self, goal) { is_part_of(self, goal) }
+    }
+
+    invariant every done in at..@size() { is_copied(old self, self, row, done) }
+    invariant every later in 0..at {
+      @seats[(start + later) % @size()] == (old @seats)[(start + later) % @size()]
+    }
+
     digit = column.worked_digit(times) else continue
+    prove every goal: Board {
+      if leads_to(old self, goal) { goal.seats[@seat_under(at, start)] == digit }
+    } by {
+      a_column_of_the_goal(old self, goal, row, at)
+    }
+
     is_placed = @place(@seat_under(at, start), digit)
     if not is_placed and lacking is none { lacking = digit }
   }
 
   lacking
+}
+
+// The seat that a column's answer is read from has gained the column's worked digit. Or it's as it
+// was, and there's no such digit, or no tile left for it.
+pub spec fn is_copied(before: Board, after: Board, row: Int, at: Int) -> Bool {
+  require is_same_puzzle(before, after), 0 <= row < before.rows.size, 0 <= at < before.seats.size
+
+  start = before.rows[row].start else return false
+  seat = (start + at) % before.seats.size
+  times = before.rows[row].times
+  answer = before.seats[start..] + before.seats[..start]
+  is_unchanged = after.seats[seat] == before.seats[seat]
+  match columns.column_at(times, before.seats, answer, at).worked_digit(times) {
+    some(digit) => after.seats[seat] == digit or (is_unchanged and after.left(digit) == 0)
+    none => is_unchanged
+  }
 }
 
 // The ring's digits, if it's full.

@@ -108,6 +108,17 @@ pub fn Column.mark(self, times: Times) -> Mark {
 // What the multiplication gives for an answer that's still missing. It's shown under the column,
 // unless a bad mark takes its place.
 pub fn Column.worked_digit(self, times: Times) -> Digit? {
+  claim if @top is some(top) and top < times.base and @carry.high < times.multiplier {
+    (result is not none)
+      == (@answer is none
+        and @carry.low == @carry.high
+        and could_hold(self, times, top, @carry.low))
+  }
+
+  claim if result is some(digit) {
+    @top is some(top) and digit == (times.multiplier * top + @carry.low) % times.base
+  }
+
   top = try @top
   if @answer is not none or not @carry.is_known() or @mark(times) != :open { return none }
   times.written(top, @carry.low)

@@ -67,6 +67,27 @@ pub fn Game.place(edit self, digit: Digit) {
 
 // Copies the digits under the chosen product onto the ring, as far as the tray allows.
 pub fn Game.write_digits(edit self) {
+  claim if @board.rows[@row].start is none {
+    @board == old @board
+  } else {
+    every at in 0..@board.size() { board.is_copied(old @board, @board, @row, at) }
+  }
+
+  claim @cursor == old @cursor and @direction == old @direction and @row == old @row
+
+  // Nothing on the ring is disturbed, and no valid ring is ruled out.
+  claim @board.rows == old @board.rows and board.is_part_of(old @board, @board)
+  claim every goal: Board {
+    if board.leads_to(old @board, goal) { board.leads_to(@board, goal) }
+  }
+
+  // All that's written is one step to undo, and nothing is none.
+  claim if @board == old @board {
+    @past == old @past
+  } else {
+    @past == old @past + [Frozen.of(old @board)]
+  }
+
   if @board.rows[@row].start is none {
     @refusal = :no_pointer
     return
@@ -142,6 +163,8 @@ pub fn Game.adopt(edit self, take next: Board) {
 }
 
 pub fn Game.undo(edit self) {
+  claim if (old @past).size > 0 { old @past == @past + [Frozen.of(@board)] }
+
   match @past.pop() {
     some(earlier) => @board = earlier.into_owned()
     none => @refusal = :no_undo
