@@ -33,12 +33,18 @@ terminal of at least 80×24.
 | 0-9, a-f | Place a tile |
 | Backspace, Delete, x | Lift a tile. Ctrl-H is Backspace on every screen |
 | ↑ ↓, Space | Choose a product, and place or lift its pointer |
+| w | Write the digits that are under the chosen product's columns onto the ring |
 | < > | Turn all the tiles by one seat |
 | t | Teach the chain of reasoning from where you are, a step at a time. Enter keeps the board that's shown, and Esc goes back to yours |
 | / | Teach how to find the ring by long division, with no guessing. The keys are those of t's lesson, and Tab passes over the rest of the division |
 | u, r | Undo, and clear the ring |
 | n | Find a new ring: short, medium, long or epic, in any base |
 | ?, q | Help, and quit |
+
+Once a product's pointer is placed, `w` puts each digit under its columns, in sight or not, on the
+empty seat that the column's answer is read from. Digits that appear because of the new tiles wait
+for your next press. It's no hint, and follows your tiles and pointer even if they're wrong. If the
+tray has no tile for a digit, it leaves that seat empty and says so.
 
 Every ring is what repeats in a fraction, as 076923 does in 1/13. The lesson on `/` works out the
 denominator from the puzzle, tries each numerator, takes the one whose ring keeps the most of what
@@ -69,6 +75,12 @@ means that one out of sight has ✗, and ≠ that the worst has ≠.
   moves every tile by one seat, and no pointer. Clearing leaves only a bolted pointer. Nothing that
   you do to a puzzle, not even undo or keeping a lesson's board, changes its set of tiles or its
   products, or moves a bolted pointer.
+- `w` writes the digits that the chosen product's columns had worked out before the press, and no
+  others. It passes over one only if no tile is left for it. It changes no tile or pointer that's on
+  the ring, nor the cursor, its heading or the chosen product. If what you've placed is part of a
+  valid ring, it's still part of that ring afterwards. All that a press writes is one step to undo,
+  and a press that writes nothing adds none. Its messages, which column gets a digit's last tile, and
+  that the worked digits are the ones on the screen, are only tested.
 - t's teacher never rules out something that would work, for any tiles, multipliers and bolts. Of
   the valid rings that a step's board could become, all have what the step places as certain, none
   has an answer that it rejects or a guess that it gives up, and at a dead end there are none.

@@ -1,8 +1,9 @@
 #!/usr/bin/env python3
 """Plays the built program, $PROGRAM, on a pseudo-terminal, up to its longest ring.
 
-It gets a ring from each lesson and checks it with Python's integers. Then it clears the board and
-types a ring in by hand, going back from both questions on the way.
+It gets a ring from each lesson and checks it with Python's integers. It grows an epic ring from one
+tile with w. Then it clears the board and types a ring in by hand, going back from both questions on
+the way.
 """
 import fcntl
 import os
@@ -63,6 +64,12 @@ def play(base, length, seed, seats):
         press("r", until="An empty ring")
         return ring, starts
 
+    def grow_from_the_units(ring, starts):
+        bolted = starts.index(seats - 1)
+        press(f"{END}{ring[-1]}{DOWN * bolted}{'w' * (seats - 1)}", until=f"N = {ring}")
+        press("w", until="has no digits to write")
+        press(f"r{HOME}{DOWN * (len(starts) - bolted)}", until="An empty ring")
+
     try:
         press("", until=f"An empty ring of {seats} seats")
         began = time.monotonic()
@@ -72,6 +79,8 @@ def play(base, length, seed, seats):
 
         press("t", until="step 1 of")
         ring, starts = keep_the_lessons_ring()
+        if length == "epic":
+            grow_from_the_units(ring, starts)
 
         # A bolted pointer refuses to move, and is where it should be already.
         pointers = "".join(f"{HOME}{RIGHT * start} {DOWN}" for start in starts)
