@@ -50,57 +50,68 @@ Every ring is what repeats in a fraction, as 076923 does in 1/13. The lesson on 
 denominator from the puzzle, tries each numerator, takes the one whose ring keeps the most of what
 you've placed, and divides it out. Its sums are decimal in every base.
 
-If your ring is half-finished, quitting or starting a new one asks first. y goes ahead, and any other
-key goes back. Ctrl-C always quits at once.
+Your ring is half-finished if it has a tile or a pointer of yours, and isn't solved. Then quitting or
+starting a new one asks first. y goes ahead, and any other key goes back. A ring that you've cleared
+doesn't ask, even if `u` could bring it back. Ctrl-C always quits at once.
 
 A column is marked ✓ if it works, ✗ if no carry could make it work, and ≠ if it would work with
 some other carry than the one it's getting. When a long ring's columns don't all fit, ! at the edge
 means that one out of sight has ✗, and ≠ that the worst has ≠.
 
 ## What's proved
-- A board counts as solved exactly when the ring is full, every pointer is placed, and each
-  multiplier times the number equals the number read from its pointer. That's as whole numbers of
-  any size, in the chosen base. So every valid ring is accepted, and no other is.
-- A column gets ✗ exactly when no carry below the multiplier, and no digit for an empty seat, could
-  make it work. Nothing carries into the units or out of the first column. It gets ≠ exactly when
-  some carry could, but none from the least to the most that N's digits to its right could give.
+The proofs cover the boards, the marks, the moves, the lessons' steps and the questions. It's only
+tested that each key, `w` included, makes its own move and no other, and that the screen and its
+words show all this truly. Nothing is proved about how long anything takes.
+
+**Rings and marks**
+- A ring counts as solved exactly when it's full, every pointer is placed, and each multiplier times
+  N equals the number read from its pointer. That's exact in the chosen base, at any length. So
+  every valid ring is accepted, and no other is.
+- A column gets ✗ exactly when no carry below the multiplier could make it work. Nothing carries into
+  the units or out of the first column. It gets ≠ exactly when some carry could, but none from the
+  least to the most that N's digits to its right could give. For both marks, an empty seat may hold
+  any digit of the base, even one that the tray lacks.
 - A column gets ✓ exactly when it has both its digits, its carry is settled, and it works. It then
-  works however N's empty seats are filled. Once a column has both its digits, and N has all those to
-  its right, it always has a mark: ✓ if it works with the true carry, and otherwise ≠ or ✗.
+  works however N's empty seats are filled.
+- Once a column has both its digits, and N has all those to its right, it always has a mark: ✓ if it
+  works with the true carry, and otherwise ≠ or ✗.
 - The carry that a column is said to need is the one carry that would make it work.
 - While your tiles and a product's pointer are part of a valid ring, none of that product's columns
   gets ✗ or ≠.
-- The ring never has more tiles of a digit than the set does, and the tray's count is the rest.
+
+**Moves**
+- No tile is lost or duplicated: each is on the ring or in the tray.
 - Placing or lifting a tile changes just that seat, and moving a pointer just that pointer. Turning
-  moves every tile by one seat, and no pointer. Clearing leaves only a bolted pointer. Nothing that
-  you do to a puzzle, not even undo or keeping a lesson's board, changes its set of tiles or its
-  products, or moves a bolted pointer.
-- `w` writes the digits that the chosen product's columns had worked out before the press, and no
-  others. It passes over one only if no tile is left for it. It changes no tile or pointer that's on
-  the ring, nor the cursor, its heading or the chosen product. If what you've placed is part of a
-  valid ring, it's still part of that ring afterwards. All that a press writes is one step to undo,
-  and a press that writes nothing adds none. Its messages, which column gets a digit's last tile, and
-  that the worked digits are the ones on the screen, are only tested.
-- t's teacher never rules out something that would work, for any tiles, multipliers and bolts. Of
-  the valid rings that a step's board could become, all have what the step places as certain, none
-  has an answer that it rejects or a guess that it gives up, and at a dead end there are none.
-- From any position of a puzzle that can be solved, t's lesson ends, and in a valid ring. If what
-  you've placed is part of a valid ring, the lesson ends in one that has all of it. Working out the
-  lesson can't panic, unless it runs out of stack.
+  moves every tile by one seat, and no pointer. Clearing leaves only a bolted pointer.
+- Nothing that you do to a puzzle, not even undo or keeping a lesson's board, changes its set of
+  tiles or its products, or moves a bolted pointer.
+- Once the chosen product has its pointer, `w` writes the digits that its columns had worked out
+  before the press, and no others. It passes over one only if no tile is left for it. If several
+  columns want the last tile, which one gets it is only tested.
+- `w` changes no tile or pointer that's on the ring, nor the cursor, its heading or the chosen
+  product. If what you've placed is part of a valid ring, it's still part of that ring afterwards.
+- One undo takes back all that a `w` wrote, and a `w` that writes nothing adds nothing to undo.
+
+**Lessons**
+- From any position of a puzzle that can be solved, both lessons end, and in a valid ring. If what
+  you've placed is part of a valid ring, they end in one that has all of it. Working out their steps
+  can't crash, unless it runs out of stack.
+- t's teacher never rules out something that would work. Whatever it calls certain is in every valid
+  ring that the board could still become, and whatever it rejects or gives up is in none. When it
+  says that a board is a dead end, it is. The reasons that it gives are only tested.
 - In the lesson in long division, each clue and each common divisor, times the fraction of any valid
   ring, is a whole number. Each numerator that it finds to work writes a valid ring, and every valid
-  ring's tiles are written by one of them. That the words list just those numerators is only tested.
-- From any position of a puzzle that can be solved, that lesson ends, and in a valid ring. No valid
-  ring lacks fewer of your tiles and pointers, and no step lifts one that this ring has. Working out
-  the lesson can't panic, unless it runs out of stack.
-- While your ring is half-finished, q asks. No key that the game handles quits or deals another
-  puzzle, except a y to the question about doing that. Any other key takes the question away and
-  changes nothing else: not your board, cursor, undo, lesson step or menu choice, nor what's dealt
-  next. That the question is drawn, and the words stay scrolled as they were, is only tested.
-- A paste never changes your board, and never answers or dismisses a question.
+  ring's tiles are written by one of them.
+- That lesson ends in a valid ring that keeps as many of your tiles and pointers as any could, and
+  lifts only those that don't fit it.
 
-The proofs stop at boards, marks, a lesson's steps and the questions. They don't cover what the other
-keys do, the words, the drawing, or how long anything takes.
+**Questions and pastes**
+- While your ring is half-finished, q asks first. None of the game's keys then quits or deals another
+  puzzle, except a y to the question about doing that. Ctrl-C is outside this rule, and quits at once.
+- Any other key takes the question away and changes nothing else: not your board, cursor, undo,
+  lesson step or menu choice, nor what's dealt next.
+- A paste never changes your board, and never answers or dismisses a question. That needs a terminal
+  that marks what's pasted, as most do. In any other, a paste acts as typed keys.
 
 ## What's checked as it runs
 A puzzle is dealt only after the teacher has solved it. It's proved that no puzzle reaches the screen
@@ -125,8 +136,9 @@ check is only tested.
   zeros, carries, marks and tray with that model. They use every kind of puzzle, every ring size from
   4 to 22, each width at which the columns spread out, and each scroll position of a ring of 148.
   Of the colours, only those of marks, pointers and answers are checked.
-- **The keys,** that only q and its answer act in a window that's too small, and that undo leads back
-  through every position. test/run.py plays the built program on a ring of 148 seats.
+- **The keys** and their messages, that only q and its answer act in a window that's too small, that
+  a question leaves the words scrolled as they were, and that undo leads back through every position.
+  test/run.py plays the built program on a ring of 148 seats.
 
 ## Where things are
 | In src/ | |
