@@ -395,6 +395,22 @@ test "nothing asks if my own ring is empty or solved" {
   expect dealing.press("n{down}\r").contains("seats, in base 11")
 }
 
+test "a ring that's just been cleared is asked about, and can still be brought back" {
+  var sitting = Sitting.new()
+  expect sitting.press("{end}329rq").contains(quit_question)
+  expect sitting.press(" r<n\r").contains(ring_question)
+  _ = sitting.press(" {escape}")
+  expect sitting.ring_after("u") == "···923" and not sitting.session.has_quit()
+  _ = sitting.press("rqy")
+  expect sitting.session.has_quit()
+}
+
+test "q asks however the ring was emptied" {
+  keys = each("0\x1b[D\x7f", "  ", "0r", "0r7u")
+  var sitting = Sitting.new()
+  expect sitting.press("{keys}q").contains(quit_question) and not sitting.session.has_quit()
+}
+
 test "choosing a kind that has no rings doesn't ask" {
   var sitting = Sitting.new()
   before = sitting.press("0n{up.repeat(4)}")
