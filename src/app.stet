@@ -57,8 +57,8 @@ pub fn App.handle(edit self, event: Event, has_room: Bool) -> Bool {
   spec asked = (old self).question(has_room)
   spec is_yes = event is :key(:char('y' | 'Y'), :plain)
 
-  // A half-finished ring is only left by a y to the question on the screen.
-  claim if (old @game.board).is_half_finished() {
+  // A half-finished ring, even a cleared one, is only left by a y to the question on the screen.
+  claim if game.has_work_to_lose(old @game) {
     @has_quit == (old @has_quit or (is_yes and asked is some(:quit)))
       and (has_same_ring(old self, self) or (is_yes and asked is some(:new_ring(_))))
   }
@@ -70,7 +70,7 @@ pub fn App.handle(edit self, event: Event, has_room: Bool) -> Bool {
 
   // q asks on any screen, in a window of any size.
   claim if asked is none and event is :key(:char('q' | 'Q'), :plain) {
-    if (old @game.board).is_half_finished() {
+    if game.has_work_to_lose(old @game) {
       @question(has_room) is some(:quit)
     } else {
       @has_quit
@@ -199,7 +199,7 @@ fn App.press_in_menu(edit self, key: Key, take kind: Menu) -> Bool {
 }
 
 fn App.ask_or_leave(edit self, departure: Departure) {
-  claim if (old @game.board).is_half_finished() { is_asking(self, departure, over: old self) }
+  claim if game.has_work_to_lose(old @game) { is_asking(self, departure, over: old self) }
 
   if @game.board.is_half_finished() { @questions.push(departure) } else { @leave(departure) }
 }

@@ -170,3 +170,11 @@ pub fn Game.undo(edit self) {
     none => @refusal = :no_undo
   }
 }
+
+// The ring is half-finished, or it's empty and one undo would bring back one that is.
+pub spec fn has_work_to_lose(played: Game) -> Bool {
+  is_empty = (every seat in played.board.seats { seat is none })
+    and every row in played.board.rows { row.is_bolted or row.start is none }
+  played.board.is_half_finished()
+    or (is_empty and played.past.last() is some(earlier) and earlier.is_half_finished())
+}

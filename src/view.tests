@@ -311,7 +311,7 @@ const page_down = "\x1b[6~"
 const alt_y = "\x1by"
 
 // Anything that a player can do but Ctrl-C. The keys that can lose a ring come up most often.
-type Act = quit | yes | menu | enter | other_key(u8) | odd_input(u8) | resize(Bool)
+type Act = quit | yes | menu | enter | clear | undo | other_key(u8) | odd_input(u8) | resize(Bool)
 
 fn Sitting.act(edit self, act: Act) -> Text {
   odd: List<Text> = [" ", "Q", page_down, alt_y, "\x19", "\x1b[Z", pasted("y"), pasted("qy")]
@@ -320,31 +320,39 @@ fn Sitting.act(edit self, act: Act) -> Text {
     :yes => @press("y")
     :menu => @press("n")
     :enter => @press("\r")
+    :clear => @press("r")
+    :undo => @press("u")
     :other_key(choice) => @press(key_for(choice))
     :odd_input(choice) => @press(odd[choice % odd.size])
     :resize(is_large) => @resize(if is_large { (80, 24) } else { (60, 20) })
   }
 }
 
+fn has_pieces(position: Board) -> Bool {
+  position.seats.any(seat => seat is not none)
+    or position.rows.any(row => row.start is not none and not row.is_bolted)
+}
+
 // This goes by the words of NOTES.md, and uses none of the program's own tests of a board.
-fn has_work_to_lose(position: Board) -> Bool {
-  has_tile = position.seats.any(seat => seat is not none)
-  has_pointer = position.rows.any(row => row.start is not none and not row.is_bolted)
-  (has_tile or has_pointer) and not helpers.multiplies_out(position)
+fn has_work_to_lose(take played: Game) -> Bool {
+  if not has_pieces(played.board) { played.undo() }
+  has_pieces(played.board) and not helpers.multiplies_out(played.board)
 }
 
 test "a half-finished ring is only lost by a y to a question that's on the screen" (
   acts: List<Act>,
 ) {
   var sitting = Sitting.new()
-  var shown = sitting.press(each("07", " ", "0t{end}", "0/{end}", "0n", "0?"))
+  var shown = sitting.press(
+    each("07", " ", "0t{end}", "0/{end}", "0n", "0?", "07rn", "  ", "0{left}xt", "t{end}\r")
+  )
   for act in acts.first_items(30) {
-    mine = sitting.state.game.board
+    mine = sitting.state.game
     was_in_menu = sitting.state.mode is :choosing(_, _)
     asked = replace(edit shown, sitting.act(act))
 
-    now = sitting.state.game.board
-    is_replaced = now.tiles != mine.tiles or (was_in_menu and now != mine)
+    now = sitting.state.game
+    is_replaced = now.board.tiles != mine.board.tiles or (was_in_menu and now != mine)
     if has_work_to_lose(mine) {
       expect sitting.session.has_quit() == (act is :yes and asked.contains(quit_question))
       expect is_replaced == (act is :yes and asked.contains(ring_question))
