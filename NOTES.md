@@ -17,7 +17,8 @@
 6. Leading zeros are shown like any other digit.
 7. Apart from Ctrl-C, no keys make me quit or leave a half-finished ring unless I answer y to a
    question that's on the screen. My ring is half-finished when it isn't solved, and has a tile, or
-   a pointer that isn't bolted. A board that a lesson is showing doesn't count.
+   a pointer that isn't bolted. An empty ring counts too if one `u` would bring back a half-finished
+   one, however it was emptied. A board that a lesson is showing doesn't count.
 8. Going back from a question changes nothing, not even which puzzles a seed deals afterwards.
 9. In the lesson in long division, the numerators that are said to work give every valid ring of my
    puzzle, and no other.
@@ -45,7 +46,7 @@
   are the sums of the lesson in long division. In other bases it says so, and names a digit over 9
   as its tile too: "10, the tile A".
 - After a tile is placed, the cursor carries on the way it was last moved.
-- Nothing asks if the ring is empty or solved, or if the kind that's chosen has no rings.
+- Nothing asks if the ring isn't half-finished, or if the kind that's chosen has no rings.
 - Only y or Y goes ahead at a question. Any other key, even with Ctrl or Alt, just dismisses it, but
   Ctrl-C still quits, Ctrl-Z still suspends and Ctrl-L still redraws.
 - A message such as "This puzzle has no 5 tile" goes at the next key, even a q that I go back from.

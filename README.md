@@ -50,9 +50,9 @@ Every ring is what repeats in a fraction, as 076923 does in 1/13. The lesson on 
 denominator from the puzzle, tries each numerator, takes the one whose ring keeps the most of what
 you've placed, and divides it out. Its sums are decimal in every base.
 
-Your ring is half-finished if it has a tile or a pointer of yours, and isn't solved. Then quitting or
-starting a new one asks first. y goes ahead, and any other key goes back. A ring that you've cleared
-doesn't ask, even if `u` could bring it back. Ctrl-C always quits at once.
+Your ring is half-finished if it has a tile or a pointer of yours, and isn't solved. An empty ring
+counts too, if one `u` would bring back a half-finished one. Then quitting or starting a new one asks
+first. y goes ahead, and any other key goes back. Ctrl-C always quits at once.
 
 A column is marked ✓ if it works, ✗ if no carry could make it work, and ≠ if it would work with
 some other carry than the one it's getting. When a long ring's columns don't all fit, ! at the edge
@@ -106,8 +106,9 @@ words show all this truly. Nothing is proved about how long anything takes.
   lifts only those that don't fit it.
 
 **Questions and pastes**
-- While your ring is half-finished, q asks first. None of the game's keys then quits or deals another
-  puzzle, except a y to the question about doing that. Ctrl-C is outside this rule, and quits at once.
+- While your ring is half-finished, or is empty and one undo from that, q asks first. None of the
+  game's keys then quits or deals another puzzle, except a y to the question about doing that. Ctrl-C
+  is outside this rule, and quits at once.
 - Any other key takes the question away and changes nothing else: not your board, cursor, undo,
   lesson step or menu choice, nor what's dealt next.
 - A paste never changes your board, and never answers or dismisses a question. That needs a terminal

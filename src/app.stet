@@ -70,11 +70,7 @@ pub fn App.handle(edit self, event: Event, has_room: Bool) -> Bool {
 
   // q asks on any screen, in a window of any size.
   claim if asked is none and event is :key(:char('q' | 'Q'), :plain) {
-    if game.has_work_to_lose(old @game) {
-      @question(has_room) is some(:quit)
-    } else {
-      @has_quit
-    }
+    if game.has_work_to_lose(old @game) { @question(has_room) is some(:quit) } else { @has_quit }
   }
 
   // A paste places nothing, and neither answers nor dismisses a question.
@@ -201,7 +197,7 @@ fn App.press_in_menu(edit self, key: Key, take kind: Menu) -> Bool {
 fn App.ask_or_leave(edit self, departure: Departure) {
   claim if game.has_work_to_lose(old @game) { is_asking(self, departure, over: old self) }
 
-  if @game.board.is_half_finished() { @questions.push(departure) } else { @leave(departure) }
+  if @game.is_half_finished() { @questions.push(departure) } else { @leave(departure) }
 }
 
 fn App.leave(edit self, departure: Departure) {

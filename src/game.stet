@@ -171,6 +171,14 @@ pub fn Game.undo(edit self) {
   }
 }
 
+// Whether the player has something to lose. An empty ring is judged by what undo would bring back.
+pub fn Game.is_half_finished(self) -> Bool {
+  claim result == has_work_to_lose(self)
+
+  if @board != @board.cleared() { return @board.is_half_finished() }
+  @past.last() is some(earlier) and earlier.is_half_finished()
+}
+
 // The ring is half-finished, or it's empty and one undo would bring back one that is.
 pub spec fn has_work_to_lose(played: Game) -> Bool {
   is_empty = (every seat in played.board.seats { seat is none })

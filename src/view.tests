@@ -387,12 +387,15 @@ test "going back from a new ring keeps mine, and doesn't change what's dealt nex
   expect dealt == fresh.press("n\r") and dealt.contains("tray  1   3   4   5   6   8")
 }
 
-test "nothing asks if my own ring is empty or solved" {
+test "nothing asks if my own ring is solved, or is empty with no half-finished one to undo to" {
   (length, keys) = each(
     (Length.short, ""),
-    (Length.short, "0r"),
+    (Length.short, "r"),
+    (Length.short, "0u"),
     (Length.short, "t "),
     (Length.short, "t\x1b[F\r"),
+    (Length.short, "t\x1b[F\rr"),
+    (Length.short, "0t\x1b[F\r"),
     (Length.long, ""),
   )
   var quitting = Sitting.new(length), dealing = Sitting.new(length)
@@ -415,7 +418,7 @@ test "a ring that's just been cleared is asked about, and can still be brought b
 
 test "q asks however the ring was emptied" {
   keys = each("0\x1b[D\x7f", "  ", "0r", "0r7u")
-  var sitting = Sitting.new()
+  var sitting = Sitting.new(each(Length.short, Length.long))
   expect sitting.press("{keys}q").contains(quit_question) and not sitting.session.has_quit()
 }
 
