@@ -828,3 +828,38 @@ test "the help names w, and none of it is covered or cut off" {
     "Esc back",
   ])
 }
+
+const turn_advice = "A turn would keep every piece: go back and press"
+
+// The first line of the words under the heading.
+fn first_line_on(shown: Str) -> Text { shown.lines()[17].trim() }
+
+test "the teacher names the turn that would solve the longest ring" {
+  var sitting = Sitting.new(:epic, base: 15)
+  shown = sitting.press("t{end}\r<t")
+  expect first_line_on(shown) == "{turn_advice} > once."
+  expect_says(shown, ["step 1 of 137", "N×B would need more than 148 digits"])
+  _ = sitting.press(escape)
+  expect sitting.press(">").contains("Solved!")
+}
+
+test "the teacher names the fewest presses, and > on a tie" {
+  (keys, presses) = each(
+    ("769230", "> once"),
+    ("76", "> once"),
+    ("692307", "> 2 times"),
+    ("923076\x1b[D\x1b[D ", "< once"),
+  )
+  var sitting = Sitting.new()
+  expect first_line_on(sitting.press("{keys}t")) == "{turn_advice} {presses}."
+}
+
+test "no step names a turn if none is needed or none would help, nor does any step of /" {
+  var sitting = Sitting.new()
+  var shown = sitting.press(each("07t", "079623t", "769230 t", "769230/"))
+  loop {
+    expect not shown.contains("A turn")
+    if shown.contains("Every column works") { return }
+    shown = sitting.press(right)
+  }
+}
