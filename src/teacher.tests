@@ -1,5 +1,6 @@
 import random
 import ./finder { Length, PlayableBase }
+import ./game { Game }
 import ./helpers { laid, puzzle }
 import ./model { Sum }
 import ./reading { blanks }
@@ -106,6 +107,58 @@ test "what's taught is true whatever the deal and the position" (
   for step in lesson.teach(dealt.position(slips, edit rng)).first_items(30) {
     expect_true_step(step)
   }
+}
+
+// Presses > on one copy of the position and < on another, until all of one is part of a valid ring.
+// Returns what the teacher should say of that.
+fn advice_by_hand(position: Board, goals: [Board]) -> List<Text> {
+  var one = Game.new(position), other = Game.new(position)
+  for presses in 0..position.size() {
+    for (key, turned) in [(">", one.board), ("<", other.board)] {
+      if not goals.any(goal => missing_from(goal, turned).is_empty()) { continue }
+      if presses == 0 { return [] }
+      times = if presses == 1 { "once" } else { "{presses} times" }
+      return ["A turn would keep every piece: go back and press {key} {times}."]
+    }
+
+    one.turn(:clockwise)
+    other.turn(:anticlockwise)
+  }
+
+  []
+}
+
+fn expect_right_advice(position: Board, goals: [Board]) {
+  advice = advice_by_hand(position, goals)
+  lines = explain(lesson.teach(position)[0]).lines
+  expect lines[..advice.size] == advice
+  expect not lines[advice.size..].any(line => line.contains("A turn"))
+}
+
+test "on every kind of puzzle, step 1 names the shortest turn that mends a dead end, if any does" {
+  set_time_limit(120s)
+  base = each(6..=16)
+  dealt = helpers.deal(base, each(Length.all), seed: 800 + base) else return
+  var rng = random.new(base)
+  for slips in [0, 0, 0, 1, 2] {
+    var position = dealt.position(slips, edit rng)
+    position.turn(rng.below(position.size()))
+    expect_right_advice(position, dealt.goals)
+  }
+}
+
+// These include ties, and a pointer that's missing, wrong or right.
+test "the right turn is named for any part of a short ring, however far it's turned" {
+  dealt = helpers.deal(10, :short, seed: 1) else panic("there's such a ring")
+  (kept, steps) = (each(0..64), each(0..6))
+  var position = copy dealt.goals[0]
+  for seat in 0..6 {
+    if ((kept >> seat) & 1) == 0 { position.lift(seat) }
+  }
+
+  _ = position.point(0, each(none, some(Size(0)), position.rows[0].start))
+  position.turn(steps)
+  expect_right_advice(position, dealt.goals)
 }
 
 // Reads each sentence back, and checks it against the model. A sentence of a new form fails.
