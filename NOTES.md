@@ -27,6 +27,8 @@
 12. If what I've placed is part of a valid ring, it's still part of that ring after `w`.
 13. One `u` takes back all that a press of `w` wrote, and a press that writes nothing adds nothing to
     undo.
+14. At a dead end, t's teacher names a turn exactly when one would make all that I've placed part of
+    a valid ring, and the turn that it names does so. My pointers count, and stay where they are.
 
 ## Other rules that a player would notice
 - A "possible carry" is any that the multiplier can ever produce, whatever tiles are on the ring. A
@@ -40,7 +42,8 @@
 - A puzzle is dealt only if t's lesson wastes at most 12 steps on guesses that fail.
 - Within a run, a set of tiles isn't dealt again while a fair puzzle of that kind has a new one.
 - From a dead end, t's teacher says so, shows why, and takes back the fewest tiles and pointers
-  that it can.
+  that it can. It does so even if it names a turn, which it does on a line of its own, under step 1's
+  heading.
 - Both ends of each range of seats in the menu are sizes that really get dealt.
 - Arithmetic is written in the puzzle's base. Seat numbers, counts and fractions are decimal, and so
   are the sums of the lesson in long division. In other bases it says so, and names a digit over 9

@@ -46,6 +46,9 @@ empty seat that the column's answer is read from. Digits that appear because of 
 for your next press. It's no hint, and follows your tiles and pointer even if they're wrong. If the
 tray has no tile for a digit, it leaves that seat empty and says so.
 
+If you're at a dead end that turning the tiles would mend, `t` says so first: "A turn would keep every
+piece: go back and press < 3 times." It names the fewest presses, and `>` on a tie.
+
 Every ring is what repeats in a fraction, as 076923 does in 1/13. The lesson on `/` works out the
 denominator from the puzzle, tries each numerator, takes the one whose ring keeps the most of what
 you've placed, and divides it out. Its sums are decimal in every base.

@@ -274,6 +274,12 @@ pub spec fn solves(goal: Board, puzzle: Board) -> Bool {
   is_valid(goal) and is_same_puzzle(puzzle, goal)
 }
 
+pub spec fn are_the_solutions(rings: [Board], puzzle: Board) -> Bool {
+  (every ring in rings { solves(ring, puzzle) }) and every goal: Board {
+    if solves(goal, puzzle) { rings.has(goal) }
+  }
+}
+
 pub spec fn is_part_of(position: Board, whole: Board) -> Bool {
   is_same_puzzle(position, whole)
     and (every seat, place in position.seats { place is none or place == whole.seats[seat] })

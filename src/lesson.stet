@@ -3,6 +3,7 @@ import ./board { Board }
 import ./division
 import ./objections { Objection }
 import ./reasoning { Choice, Move, ReadyColumn }
+import ./turning
 
 pub type Point =
   | ready(ReadyColumn)
@@ -16,8 +17,15 @@ pub type Point =
   | solved
   | by_division(division.Point)  // Only the lesson in long division has these.
 
-// `supposed` has the guesses that this step depends on, outermost first.
-pub data Step { point: Point, before: Board, after: Board, supposed: List<Move> = [] }
+// `supposed` has the guesses that this step depends on, outermost first. Only the first step from a
+// dead end has a `turn`, which would make all that the player has placed part of a valid ring.
+pub data Step {
+  point: Point,
+  before: Board,
+  after: Board,
+  supposed: List<Move> = [],
+  turn: Int? = none,
+}
 
 pub fn teach(position: Board) -> List<Step> {
   proved require board.is_solvable(position)
@@ -35,12 +43,14 @@ pub fn teach(position: Board) -> List<Step> {
   var steps = List<Step>()
   if follow(position, [], none, edit steps) { return steps }
 
-  mistakes = fewest_mistakes(position)
+  rings = reasoning.solutions(position.cleared()) else panic("the search has no limit")
+  mistakes = fewest_mistakes(position, rings)
   mended = without(position, mistakes)
   if steps.size > 1 {
     steps.insert(0, Step { point: :warn(mistakes), before: position, after: position })
   }
 
+  steps[0].turn = turning.best_turn(position, rings)
   steps.push(Step { point: :take_back(mistakes), before: position, after: mended })
   if not follow(mended, [], none, edit steps) { panic("what's left is part of a valid ring") }
   steps
@@ -144,8 +154,8 @@ pub fn Point.move(self) -> Move? {
 }
 
 // Where a position differs from the valid ring that's nearest to it.
-fn fewest_mistakes(position: Board) -> List<Move> {
-  proved require board.is_solvable(position)
+fn fewest_mistakes(position: Board, rings: [Board]) -> List<Move> {
+  proved require board.is_solvable(position), board.are_the_solutions(rings, position)
   claim never panics
   claim any goal: Board {
     board.is_valid(goal)
@@ -153,7 +163,6 @@ fn fewest_mistakes(position: Board) -> List<Move> {
       and are_differences(result, position, goal)
   }
 
-  rings = reasoning.solutions(position.cleared()) else panic("the search has no limit")
   rings.map(ring => differences(position, ring)).min_by(mistakes => mistakes.size)
     else panic("every puzzle has a valid ring")
 }

@@ -12,6 +12,18 @@ import ./words { Passage }
 const max_gaps = 6
 
 pub fn explain(step: Step) -> Passage {
+  var passage = on_point(step)
+  if step.turn is some(turn) { passage.lines.insert(0, on_turn(turn)) }
+  passage
+}
+
+fn on_turn(turn: Int) -> Text {
+  key = if turn > 0 { ">" } else { "<" }
+  times = if turn.abs() == 1 { "once" } else { "{turn.abs()} times" }
+  "A turn would keep every piece: go back and press {key} {times}."
+}
+
+fn on_point(step: Step) -> Passage {
   position = step.before
   match step.point {
     :ready(ready) => Passage {

@@ -163,8 +163,14 @@ test "the right turn is named for any part of a short ring, however far it's tur
 
 // Reads each sentence back, and checks it against the model. A sentence of a new form fails.
 fn expect_true_step(step: Step) {
-  Passage { heading, lines, .. } = explain(step)
+  Passage { heading, lines: said, .. } = explain(step)
   position = step.before
+  if step.turn is not none {
+    goals = reasoning.solutions(position.cleared()) else panic("there's no limit")
+    expect said[..1] == advice_by_hand(position, goals)
+  }
+
+  lines = said[Int(step.turn is not none)..]
   expect not lines.is_empty()
   match step.point {
     :by_division(_) => panic("t's lesson has no division")
