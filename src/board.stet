@@ -381,6 +381,11 @@ pub proof fn sparing_loses_no_more(shown: Board, position: Board, goal: Board) {
   claim pieces_lost(position, shown) <= pieces_lost(position, goal)
 }
 
+pub proof fn a_part_loses_nothing(position: Board, whole: Board) {
+  require is_same_puzzle(position, whole)
+  claim (pieces_lost(position, whole) == 0) == is_part_of(position, whole)
+}
+
 pub proof fn a_valid_board_is_its_only_goal(position: Board, goal: Board) {
   require is_valid(position), is_part_of(position, goal)
   claim goal == position

@@ -40,6 +40,15 @@ pub fn teach(position: Board) -> List<Step> {
   // Nothing that would work is taken back.
   claim if not board.is_dead_end(position) { ends_in_a_goal(position, result) }
 
+  // The first step names the best turn out of a dead end, if there is one. No other step names any.
+  claim if board.is_dead_end(position) {
+    turning.is_best(result[0].turn, position)
+  } else {
+    result[0].turn is none
+  }
+
+  claim every step in result[1..] { step.turn is none }
+
   var steps = List<Step>()
   if follow(position, [], none, edit steps) { return steps }
 
@@ -50,9 +59,10 @@ pub fn teach(position: Board) -> List<Step> {
     steps.insert(0, Step { point: :warn(mistakes), before: position, after: position })
   }
 
-  steps[0].turn = turning.best_turn(position, rings)
   steps.push(Step { point: :take_back(mistakes), before: position, after: mended })
   if not follow(mended, [], none, edit steps) { panic("what's left is part of a valid ring") }
+
+  steps[0].turn = turning.best_turn(position, rings)
   steps
 }
 
@@ -283,7 +293,9 @@ spec fn loses_no_goal(step: Step) -> Bool {
 }
 
 spec fn are_sound(steps: [Step], puzzle: Board) -> Bool {
-  every step in steps { is_sound(step) and board.is_same_puzzle(puzzle, step.after) }
+  every step in steps {
+    is_sound(step) and board.is_same_puzzle(puzzle, step.after) and step.turn is none
+  }
 }
 
 pub spec fn ends_in_a_goal(position: Board, steps: [Step]) -> Bool {
