@@ -52,6 +52,38 @@ test "a kind of ring that doesn't exist is refused" {
   expect main() == 2 and Log.lines.any(line => line.contains("no epic ring in base 6"))
 }
 
+// Runs the program with these options, and presses the keys a second apart. The last has to quit.
+// Returns all that was drawn.
+fn drawn_by(options: Str, keys: [Str]) -> Text {
+  Env.arguments = options.words().map(word => Text(word))
+  Stdout.out.clear()
+  for at, key in keys { Stdin.after(1s * (at + 1), key) }
+  expect main() == 0
+  Stdout.out.utf8_lossy()
+}
+
+test "--base 6 alone starts on a medium ring" {
+  run_as_written()
+  shown = drawn_by("--seed 1 --base 6", ["n", "q"])
+  expect shown.contains("An empty ring of 9 seats, in base 6") and shown.contains("N×4 and N×5")
+  expect shown.contains("A new medium ring in base 6")
+}
+
+test "a length that the base lacks is refused, with those that it has" {
+  (base, length, message) = each(
+    ("6", "short", "carousel: found no short ring in base 6. Try --length medium"),
+    ("7", "epic", "carousel: found no epic ring in base 7. Try --length short, medium or long"),
+  )
+  Env.arguments = ["--base", base, "--length", length]
+  expect main() == 2 and Log.lines == [message]
+}
+
+test "--help says which length is the default" {
+  var help = List<LogLine>()
+  _ = cli.parse<Options>("carousel", ["--help"]) catch e { help = e.help }
+  expect help.any(line => "{line}".contains("the shortest that the base has"))
+}
+
 test "a base that isn't offered is refused" {
   Env.arguments = ["--base", each("5", "17")]
   expect main() == 2
