@@ -2,6 +2,7 @@
 import sockets { FakeSignals }
 import system { FakeEnv, FakeLog, FakeStdin, FakeStdout }
 import unix { FakeTerminal }
+import ./reading
 
 with Env = FakeEnv.new(),
   Log = FakeLog.new(),
@@ -76,6 +77,34 @@ test "a length that the base lacks is refused, with those that it has" {
   )
   Env.arguments = ["--base", base, "--length", length]
   expect main() == 2 and Log.lines == [message]
+}
+
+// The lengths that the menu offers in this base, shortest first.
+fn offered_in(base: PlayableBase) -> List<Text> {
+  Length.all
+    .filter(length => Menu { base, length }.has_rings())
+    .sorted_by(length => length.min_seats)
+    .map(length => Text(length.name))
+}
+
+test "every base starts alone, and deals just as if its shortest length were named" {
+  run_as_written()
+  set_time_limit(120s)
+  base = each(6..=16)
+  options = "--seed 1 --base {base}"
+  keys = ["n", "\r", "q"]
+  expect drawn_by(options, keys) == drawn_by("{options} --length {offered_in(base)[0]}", keys)
+}
+
+test "every length that a base lacks is refused, with just those that the menu offers" {
+  (base, length) = (each(6..=16), each(Length.all))
+  if offered_in(base).has(length.name) { return }
+  Env.arguments = ["--base", "{base}", "--length", length.name]
+  expect main() == 2 and Log.lines.size == 1
+
+  opening = "carousel: found no {length.name} ring in base {base}. Try --length "
+  expect Log.lines[0].strip_prefix(opening) is some(listed)
+    and reading.items(listed) == offered_in(base)
 }
 
 test "--help says which length is the default" {
