@@ -27,6 +27,9 @@ terminal of at least 80×24.
     tmp/main
     tmp/main --base 12 --length medium --seed 5
 
+Without `--length`, it starts on the shortest length that the base has. If you name one that the base
+lacks, it lists those that it has, and exits with 2.
+
 | Key | What it does |
 |-|-|
 | ← → Home End | Move around the ring |

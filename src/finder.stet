@@ -87,6 +87,11 @@ pub fn seat_range(base: PlayableBase, length: Length) -> (Int, Int)? {
   seat_ranges(base)[Int(length)]
 }
 
+// The lengths that this base has rings of, shortest first.
+pub fn lengths_in(base: PlayableBase) -> List<Length> {
+  Length.all.filter(length => seat_range(base, length) is not none)
+}
+
 // Some sizes of ring make no fair puzzle. Finding out which is too slow for the start of a run, and
 // takes more steps than a constant may, so the answers are written out and a test checks them.
 table seat_ranges(base: PlayableBase) -> [(Int, Int)?; 4] {

@@ -4,17 +4,19 @@
 import cli
 import io
 import screen_io { ScreenIo }
+import system
 import terminal
 import extra/term_ui as ui
 import ./app { App }
 import ./finder { Finder, Length, PlayableBase }
 import ./menu { Menu }
 import ./view
+import ./words
 
 // A tile puzzle in which a ring of digits is a multiple of itself, read from another seat.
 data Options {
   base: PlayableBase = 10,  // the first puzzle's number base
-  length: Length = :short,  // how long its ring is
+  length: Length?,          // how long its ring is, by default the shortest that the base has
   seed: Int?,               // deal the same puzzles each time
 }
 
@@ -39,10 +41,17 @@ fn run_on_screen(edit app: App) -> ui.Ending {
 fn main() -> u8 {
   options = cli.read<Options>("carousel") catch e { return cli.report(e) }
   var dealer = Finder.new(options.seed else Random.below(Int.max_value()))
-  puzzle = dealer.find(options.base, options.length)
-    else return io.report(2, "carousel: found no {options.length.name} ring in base {options.base}")
+  offered = finder.lengths_in(options.base)
+  length = options.length else offered[0]
+  puzzle = dealer.find(options.base, length) else {
+    names = system.unquoted_line(words.listed(offered.map(other => Text(other.name)), "or"))
+    return io.report(
+      2,
+      "carousel: found no {length.name} ring in base {options.base}. Try --length {names}",
+    )
+  }
 
-  var app = App.new(puzzle, dealer, Menu { base: options.base, length: options.length })
+  var app = App.new(puzzle, dealer, Menu { base: options.base, length })
   ending = run_on_screen(edit app) catch e {
     return io.report(1, "carousel: can't use the terminal: {e}")
   }
