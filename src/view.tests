@@ -491,6 +491,17 @@ test "on every screen, Ctrl-H does just what Backspace does" (acts: List<Act>) {
   }
 }
 
+const ctrl_j = "\n"
+
+test "Ctrl-J keeps a lesson's board, deals from the menu, and only dismisses a question" {
+  var learning = Sitting.new(), dealing = Sitting.new(), asking = Sitting.new()
+  expect learning.press("t{end}{ctrl_j}").contains("Solved!")
+  expect dealing.press("n{ctrl_j}").contains("tray  1   3   4   5   6   8")
+
+  mine = asking.press("0")
+  expect asking.press("q{ctrl_j}") == mine and not asking.session.has_quit()
+}
+
 test "the help names every key that lifts a tile, and still fits" {
   shown = screen_after("?")
   expect shown.contains("Backspace  lift a tile") and shown.contains("Delete x   also lift a tile")
