@@ -481,14 +481,18 @@ test "Ctrl-H lifts a tile, and steps back in a lesson" {
   expect learning.press("t{right}{ctrl_h}").contains("step 1 of")
 }
 
-test "on every screen, Ctrl-H does just what Backspace does" (acts: List<Act>) {
-  keys = each("07{left}", "0t{end}", "0n", "0?", "0q", "0n\r")
+// After `keys`, and then after each act, `alias` does just what `usual` does.
+fn expect_same_key(alias: Str, usual: Str, keys: Str, acts: [Act]) {
   var one = Sitting.new(), other = Sitting.new()
-  expect one.press("{keys}{ctrl_h}") == other.press("{keys}\x7f")
+  expect one.press("{keys}{alias}") == other.press("{keys}{usual}")
   for act in acts.first_items(10) {
     expect one.act(act) == other.act(act)
-    expect one.press(ctrl_h) == other.press("\x7f")
+    expect one.press(alias) == other.press(usual)
   }
+}
+
+test "on every screen, Ctrl-H does just what Backspace does" (acts: List<Act>) {
+  expect_same_key(ctrl_h, "\x7f", each("07{left}", "0t{end}", "0n", "0?", "0q", "0n\r"), acts)
 }
 
 const ctrl_j = "\n"
@@ -500,6 +504,11 @@ test "Ctrl-J keeps a lesson's board, deals from the menu, and only dismisses a q
 
   mine = asking.press("0")
   expect asking.press("q{ctrl_j}") == mine and not asking.session.has_quit()
+}
+
+test "on every screen, Ctrl-J does just what Enter does" (acts: List<Act>) {
+  keys = each("07", "5", "0t{end}", "0/{end}", "n", "0n", "0?", "0q", "0n\r")
+  expect_same_key(ctrl_j, "\r", keys, acts)
 }
 
 test "the help names every key that lifts a tile, and still fits" {
