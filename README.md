@@ -34,7 +34,7 @@ lacks, it lists those that it has, and exits with 2.
 |-|-|
 | ← → Home End | Move around the ring |
 | 0-9, a-f | Place a tile |
-| Backspace, Delete, x | Lift a tile. Ctrl-H is Backspace on every screen |
+| Backspace, Delete, x | Lift a tile |
 | ↑ ↓, Space | Choose a product, and place or lift its pointer |
 | w | Write the digits that are under the chosen product's columns onto the ring |
 | < > | Turn all the tiles by one seat |
@@ -43,6 +43,8 @@ lacks, it lists those that it has, and exits with 2.
 | u, r | Undo, and clear the ring |
 | n | Find a new ring: short, medium, long or epic, in any base |
 | ?, q | Help, and quit |
+
+On every screen, Ctrl-H is Backspace and Ctrl-J is Enter.
 
 Once a product's pointer is placed, `w` puts each digit under its columns, in sight or not, on the
 empty seat that the column's answer is read from. Digits that appear because of the new tiles wait

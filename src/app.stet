@@ -105,7 +105,9 @@ fn plain_key(event: Event) -> Key? {
   match event {
     :key(:char(letter), :plain) => :char(letter.lower_ascii())
     :key(key, :plain) => key
-    :key(:char('h'), :ctrl) => :backspace  // That's how some terminals send it.
+    // Some terminals send these two keys this way.
+    :key(:char('h'), :ctrl) => :backspace
+    :key(:char('j'), :ctrl) => :enter
     else => none
   }
 }
