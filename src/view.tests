@@ -835,6 +835,24 @@ test "both of w's own messages go at any key, even one that does nothing" {
   expect sitting.press(keys) == other.press("{before}{keys}")
 }
 
+const shift_tab = "\x1b[Z"
+const ctrl_left = "\x1b[1;5D"
+const alt_a = "\x1ba"
+const ctrl_a = "\x01"
+
+test "a message goes at a key with Shift, Ctrl or Alt" {
+  var sitting = Sitting.new()
+  before = sitting.look()
+  expect sitting.press(each("5", "u")) != before
+  expect sitting.press(each(shift_tab, ctrl_left, alt_a, ctrl_a)) == before
+}
+
+test "w's message about a tile goes at Shift-Tab" {
+  var sitting = Sitting.new()
+  expect sitting.press("{end}7 w").contains("This puzzle has no 1 tile")
+  expect not sitting.press(shift_tab).contains("no 1 tile") and sitting.ring_after("") == "·····7"
+}
+
 test "the help names w, and none of it is covered or cut off" {
   expect_says(screen_after("?"), [
     "How to play",
