@@ -3,7 +3,7 @@ import extra/tui { Event, Key }
 import ./board { Board }
 import ./digits { Digit }
 import ./finder { Finder }
-import ./game { Game }
+import ./game { Game, Refusal }
 import ./menu { Menu }
 import ./walkthrough { Walkthrough }
 
@@ -51,6 +51,19 @@ spec fn is_asking(asking: App, departure: Departure, over: App) -> Bool {
     and identical(asking, App { ..over, questions: asking.questions })
 }
 
+// This event can bring up this message.
+spec fn can_cause(event: Event, message: Refusal) -> Bool {
+  :key(:char(letter), :plain) = event else return event is :paste(_) and message is :pasted
+  match message {
+    :not_in_base(digit) | :no_such_tile(digit) | :all_placed(digit) =>
+      letter.to_digit(16) == digit or letter is 'w' | 'W'
+    :bolted => letter == ' '
+    :no_pointer | :no_digits => letter is 'w' | 'W'
+    :no_undo => letter is 'u' | 'U'
+    :pasted => false
+  }
+}
+
 // Everything that's typed or pasted comes through here. Returns false to leave the event to
 // term_ui.
 pub fn App.handle(edit self, event: Event, has_room: Bool) -> Bool {
@@ -71,6 +84,11 @@ pub fn App.handle(edit self, event: Event, has_room: Bool) -> Bool {
   // q asks on any screen, in a window of any size.
   claim if asked is none and event is :key(:char('q' | 'Q'), :plain) {
     if game.has_work_to_lose(old @game) { @question(has_room) is some(:quit) } else { @has_quit }
+  }
+
+  // After a key, the only message is one about that key.
+  claim if has_room and asked is none and event is :key(_, _) and @game.refusal is some(message) {
+    can_cause(event, message)
   }
 
   // A paste places nothing, and neither answers nor dismisses a question.

@@ -1,6 +1,6 @@
 // A Session runs the view with no terminal.
 import random
-import extra/tui { Key }
+import extra/tui { Key, Mods }
 import ./finder { Finder, Length, PlayableBase }
 import ./helpers { puzzle }
 import ./lesson
@@ -851,6 +851,32 @@ test "w's message about a tile goes at Shift-Tab" {
   var sitting = Sitting.new()
   expect sitting.press("{end}7 w").contains("This puzzle has no 1 tile")
   expect not sitting.press(shift_tab).contains("no 1 tile") and sitting.ring_after("") == "·····7"
+}
+
+test "after any key, whatever is held with it, it's as if there had been no message" (
+  key: Key,
+  mods: Mods,
+) {
+  (keys, cause, message) = each(
+    ("", "f", "F isn't a digit"),
+    ("", "3", "has no 3 tile"),
+    ("1", "1", "Every 1 is on the ring"),
+    ("", " ", "bolted down"),
+    ("\t", "w", "Place the pointer"),
+    ("", "w", "no digits to write"),
+    ("", "u", "nothing to undo"),
+    ("", "\x1b[200~1\x1b[201~", "Pasting isn't"),
+  )
+  var rows = sevenths().rows
+  rows[0] = board.Row { times: rows[0].times, start: 2, is_bolted: true }
+  state = app_with(Board.new(10, sevenths().tiles, rows))
+  var told = Sitting { state, session: ui.Session.new((80, 24)) }
+  var untold = Sitting { state, session: ui.Session.new((80, 24)) }
+  expect told.press("{keys}{cause}").contains(message) and not untold.press(keys).contains(message)
+
+  told.session.send_event(:key(key, mods))
+  untold.session.send_event(:key(key, mods))
+  expect told.look() == untold.look()
 }
 
 test "the help names w, and none of it is covered or cut off" {
