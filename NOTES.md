@@ -29,6 +29,8 @@
     undo.
 14. At a dead end, t's teacher names a turn exactly when one would make all that I've placed part of
     a valid ring, and the turn that it names does so. My pointers count, and stay where they are.
+15. In play, no message such as "This puzzle has no 5 tile" outlasts my next key, whatever is held
+    with it, and even if it's a q that I go back from.
 
 ## Other rules that a player would notice
 - A "possible carry" is any that the multiplier can ever produce, whatever tiles are on the ring. A
@@ -52,7 +54,6 @@
 - Nothing asks if the ring isn't half-finished, or if the kind that's chosen has no rings.
 - Only y or Y goes ahead at a question. Any other key, even with Ctrl or Alt, just dismisses it, but
   Ctrl-C still quits, Ctrl-Z still suspends and Ctrl-L still redraws.
-- A message such as "This puzzle has no 5 tile" goes at the next key, even a q that I go back from.
 - While the window is too small to show the puzzle, only q and the answer to its question act. A
   question about a new ring waits until there's room again.
 - In a window too tiny for the words of q's question, as much is shown as fits, and y still quits.
@@ -68,7 +69,7 @@
 - It follows my tiles and the pointer, bolted or not, even where they lead to no valid ring.
 - The cursor, the way that it's heading and the chosen product stay as they were.
 - Without the pointer it says "Place the pointer of N×3 first". With it, but with no digit under any
-  column, it says "N×3 has no digits to write", even on a solved ring. Both go at any key.
+  column, it says "N×3 has no digits to write", even on a solved ring.
 
 ### The lesson in long division
 `/` opens it in play, even on a solved ring, with no noticeable pause. It finds the fraction from the

@@ -113,8 +113,8 @@ pub fn App.handle(edit self, event: Event, has_room: Bool) -> Bool {
 
   if not has_room and key is not some(:char('q')) { return false }
 
-  // These messages go even at a key with a modifier, which `press` never sees.
-  if @game.refusal is some(:pasted | :no_pointer | :no_digits) { @game.refusal = none }
+  // A message goes even at a key with a modifier, which `press` never sees.
+  @game.refusal = none
   key is some(pressed) and @press(pressed)
 }
 
@@ -132,7 +132,6 @@ fn plain_key(event: Event) -> Key? {
 
 // Presses a key on a screen that has no question. Returns false if the key means nothing here.
 pub fn App.press(edit self, key: Key) -> Bool {
-  @game.refusal = none
   if key is :char('q') {
     @ask_or_leave(:quit)
     return true
