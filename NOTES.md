@@ -1,10 +1,9 @@
 # Notes
 
 ## Open questions about the spec
-- **What should `w` do with a digit that the tray has no tile for?** The ticket says that it writes
-  each digit that's shown, but rule 3 outranks that. So it leaves that seat empty, writes the rest,
-  and says what typing that digit would, such as "This puzzle has no 1 tile". It works from the units
-  leftward, which decides who gets the last tile of a digit, and which missing digit is named.
+- **Should a key that's typed into a window that's too small take a message away?** Rule 15 says "in
+  play", and such a window isn't taken to be that, since only q acts there. So the message is still
+  there once the window is large again.
 
 ## Rules that must always hold
 1. Every valid ring is accepted, whether or not it's the one the program had in mind, and no other
@@ -64,6 +63,9 @@
 ### Writing a product's worked digits
 - In play, `w` puts each digit that's shown under a column of the chosen product, in sight or not, on
   the empty seat that the column's answer is read from. In a lesson or the menu it does nothing.
+- It works from the units leftward, which decides who gets the last tile of a digit. If the tray has no
+  tile for a digit, it leaves that seat empty and writes the rest. It then names the first digit that
+  it lacked, in the words that typing it would get, such as "This puzzle has no 1 tile".
 - A first column that spills shows ✗ or ≠ and no digit, so nothing is written for it.
 - Digits that appear because of the new tiles wait for the next press.
 - It follows my tiles and the pointer, bolted or not, even where they lead to no valid ring.
