@@ -107,18 +107,23 @@ words show all this truly. Nothing is proved about how long anything takes.
 - t's teacher never rules out something that would work. Whatever it calls certain is in every valid
   ring that the board could still become, and whatever it rejects or gives up is in none. When it
   says that a board is a dead end, it is. The reasons that it gives are only tested.
+- At a dead end, its first step has a turn exactly when one would make all that you've placed part of
+  a valid ring. That turn does so, no shorter one would, and a tie goes clockwise. No other step of
+  t's lesson has one. Putting the turn into words, as so many presses of `>` or `<`, is only tested.
 - In the lesson in long division, each clue and each common divisor, times the fraction of any valid
   ring, is a whole number. Each numerator that it finds to work writes a valid ring, and every valid
   ring's tiles are written by one of them.
 - That lesson ends in a valid ring that keeps as many of your tiles and pointers as any could, and
   lifts only those that don't fit it.
 
-**Questions and pastes**
+**Questions, messages and pastes**
 - While your ring is half-finished, or is empty and one undo from that, q asks first. None of the
   game's keys then quits or deals another puzzle, except a y to the question about doing that. Ctrl-C
   is outside this rule, and quits at once.
 - Any other key takes the question away and changes nothing else: not your board, cursor, undo,
   lesson step or menu choice, nor what's dealt next.
+- After a key in play, whatever is held with it, the only message that can be left is one that this
+  key can cause. That it isn't left over from an earlier press of such a key is only tested.
 - A paste never changes your board, and never answers or dismisses a question. That needs a terminal
   that marks what's pasted, as most do. In any other, a paste acts as typed keys.
 
@@ -153,7 +158,7 @@ check is only tested.
 | In src/ | |
 |-|-|
 | digits, arithmetic, columns, board | The rules, with their proofs |
-| objections, reasoning, lesson | What can be deduced, and the chain that's taught. proofs/ has the lemmas for objections |
+| objections, reasoning, lesson, turning | What can be deduced, and the chain that's taught. proofs/ has the lemmas for objections |
 | clues, long_division, numerators, division | The lesson in long division. repeating and proofs/ have its lemmas |
 | fractions, finder | New rings |
 | game, walkthrough, menu, app | What the keys change |

@@ -3,7 +3,7 @@
 
 It gets a ring from each lesson and checks it with Python's integers. It grows an epic ring from one
 tile with w. Then it clears the board and types a ring in by hand, going back from both questions on
-the way.
+the way. Last, it turns the longest ring, and follows the teacher's advice to turn it back.
 """
 import fcntl
 import os
@@ -70,6 +70,26 @@ def play(base, length, seed, seats):
         press("w", until="has no digits to write")
         press(f"r{HOME}{DOWN * (len(starts) - bolted)}", until="An empty ring")
 
+    def first_step_after(keys):
+        """Returns step 1 of t's lesson, and how long it took to open."""
+        press(keys + "?", until="How to play")
+        press("\n", until="Space pointer")  # Ctrl-J is Enter.
+        began = time.monotonic()
+        shown = press("t", until="back to mine")
+        wait = time.monotonic() - began
+        press("\x1b", until="Space pointer")
+        return shown, wait
+
+    def turn_and_ask_the_way_back():
+        advice, one_try = first_step_after("<")
+        assert "go back and press > once." in advice, advice
+
+        # No turn mends a pointer on seat 1, so the teacher has to try them all.
+        advice, every_try = first_step_after(f"{HOME} ")
+        assert "A turn" not in advice, advice
+        assert every_try - one_try < 1, "looking for a turn added a pause"
+        press("u>", until="Solved!")
+
     try:
         press("", until=f"An empty ring of {seats} seats")
         began = time.monotonic()
@@ -88,6 +108,8 @@ def play(base, length, seed, seats):
         press("qn\r", until="Start a new ring and lose this one?")
         press("n\x1b", until="q quit")
         press(pointers, until="Solved!")
+        if seats == 148:
+            turn_and_ask_the_way_back()
 
         os.write(keyboard, b"q")
         try:
