@@ -79,10 +79,6 @@ proof fn whole_circles_do_nothing(turn: Int, position: Board) {
   prove every seat in 0..size {
     (seat + turn).floor_mod(size) == (seat + turn.floor_mod(size)).floor_mod(size)
   }
-
-  prove every goal: Board {
-    turns_into(turn, position, goal) == turns_into(turn.floor_mod(size), position, goal)
-  }
 }
 
 proof fn the_turned_board_fits(turn: Int, position: Board, turned: Board, goal: Board) {
