@@ -2,6 +2,7 @@
 import sockets { FakeSignals }
 import system { FakeEnv, FakeLog, FakeStdin, FakeStdout }
 import unix { FakeTerminal }
+import ./keyboard/codes { ctrl_c, enter }
 import ./reading
 
 with Env = FakeEnv.new(),
@@ -24,15 +25,15 @@ test "q and y quit, and the terminal is put back" {
 
 test "Ctrl-C isn't a success" {
   run_as_written()
-  Stdin.after(1s, "\x03")
+  Stdin.after(1s, ctrl_c)
   expect main() == 130
 }
 
 test "Ctrl-C quits at once with a half-finished ring, and at either question" {
   run_as_written()
   Env.arguments = ["--seed", "1"]
-  Stdin.after(1s, each("0", "0q", "0n\r"))
-  Stdin.after(2s, "\x03")
+  Stdin.after(1s, each("0", "0q", "0n{enter}"))
+  Stdin.after(2s, ctrl_c)
   expect main() == 130
 }
 
@@ -92,7 +93,7 @@ test "every base starts alone, and deals just as if its shortest length were nam
   set_time_limit(120s)
   base = each(6..=16)
   options = "--seed 1 --base {base}"
-  keys = ["n", "\r", "q"]
+  keys = ["n", enter, "q"]
   expect drawn_by(options, keys) == drawn_by("{options} --length {offered_in(base)[0]}", keys)
 }
 

@@ -1,85 +1,73 @@
-// A Session runs the view with no terminal.
 import random
 import extra/tui { Key, Mods }
-import ./finder { Finder, Length, PlayableBase }
+import ./finder { Length }
 import ./helpers { puzzle }
+import ./keyboard/codes {
+  alt_a, alt_y, backspace, ctrl_a, ctrl_h, ctrl_j, ctrl_l, ctrl_left, ctrl_y, down, end, enter,
+  escape, game_keys, key_for, left, page_down, pasted, right, shift_tab, tab, up,
+}
+import ./keyboard/sittings {
+  Act, Sitting, expect_says, no_digits_message, paste_message, quit_question, ring_question,
+  words_on,
+}
 import ./lesson
-import ./reading
-import ./screen
-
-const up = "\x1b[A"
-const down = "\x1b[B"
-const right = "\x1b[C"
-const left = "\x1b[D"
 
 fn sevenths() -> Board { puzzle(10, "142857", [2, 3]) }
 
-fn app_with(position: Board) -> App {
-  App.new(position, Finder.new(1), Menu { base: 10, length: :short })
-}
-
-// Returns the text on the screen after these keys are typed.
-fn screen_after(keys: Str, position: Board = sevenths(), size: (Int, Int) = (80, 24)) -> Text {
-  var state = app_with(position), session = ui.Session.new(size)
-  session.send_keys(keys)
-  session.render((edit provider) => with ui.View = edit provider { show(edit state) }).text()
-}
+fn on_sevenths() -> Sitting { Sitting.on(sevenths()) }
 
 test "the ring starts empty, with its tiles in the tray" {
-  screen = screen_after("")
-  expect screen.count("○") == 6 and screen.contains("×2 ×3")
-  expect screen.contains("tray  1   2   4   5   7   8")
+  shown = on_sevenths().look()
+  expect shown.count("○") == 6 and shown.contains("×2 ×3")
+  expect shown.contains("tray  1   2   4   5   7   8")
 }
 
 test "a tile moves from the tray to the ring, and back" {
-  expect screen_after("14{left}").contains("[4]")
-  expect screen_after("14").contains("tray  ·   2   ·   5   7   8")
-  expect screen_after("14{left}x").contains("tray  ·   2   4   5   7   8")
+  expect on_sevenths().press("14{left}").contains("[4]")
+  expect on_sevenths().press("14").contains("tray  ·   2   ·   5   7   8")
+  expect on_sevenths().press("14{left}x").contains("tray  ·   2   4   5   7   8")
 }
 
 test "tiles and pointers solve the puzzle" {
-  expect not screen_after("142857{right}{right} ").contains("solved")
-  expect screen_after("142857{right}{right} {down}{left} ").contains("★ solved ★")
-  expect screen_after("428571>{right}{up} {right}{up} ").contains("★ solved ★")
+  expect not on_sevenths().press("142857{right}{right} ").contains("solved")
+  expect on_sevenths().press("142857{right}{right} {down}{left} ").contains("★ solved ★")
+  expect on_sevenths().press("428571>{right}{up} {right}{up} ").contains("★ solved ★")
 }
 
 test "letters are tiles in either case" {
-  expect screen_after("aB", puzzle(12, "1AB", [2])).contains("tray  1   ·   ·")
+  expect Sitting.on(puzzle(12, "1AB", [2])).press("aB").contains("tray  1   ·   ·")
 }
 
 test "a long ring shows the seats near the cursor, and counts its tiles" {
-  screen = screen_after(left, puzzle(10, "0123456789".repeat(4), [2]))
-  expect screen.count("○") == 17 and screen.contains("+23") and screen.contains("×4  ×4")
+  shown = Sitting.on(puzzle(10, "0123456789".repeat(4), [2])).press(left)
+  expect shown.count("○") == 17 and shown.contains("+23") and shown.contains("×4  ×4")
 }
 
 test "a window that's too small says so" {
-  expect screen_after("", size: (40, 10)).contains("80×24")
+  expect Sitting.on(sevenths(), (40, 10)).look().contains("80×24")
 }
 
 test "a refusal is shown until the next key" {
-  expect screen_after("3").contains("This puzzle has no 3 tile")
-  expect not screen_after("3{right}").contains("no 3 tile")
+  expect on_sevenths().press("3").contains("This puzzle has no 3 tile")
+  expect not on_sevenths().press("3{right}").contains("no 3 tile")
 }
 
-const escape = "\x1b"
-const end = "\x1b[F"
-
 test "the teacher shows one step at a time, on the board" {
-  first = screen_after("1t")
+  first = on_sevenths().press("1t")
   expect first.contains("Seat 2 is 4") and first.contains("[4]") and first.contains("step 1 of 8")
-  expect screen_after("1t  {left}").contains("step 2 of 8")
-  expect screen_after("1t{left}").contains("step 1 of 8")
-  expect screen_after("1t{end} ").contains("step 8 of 8")
+  expect on_sevenths().press("1t  {left}").contains("step 2 of 8")
+  expect on_sevenths().press("1t{left}").contains("step 1 of 8")
+  expect on_sevenths().press("1t{end} ").contains("step 8 of 8")
 }
 
 test "a lesson changes the player's board only if it's kept, and that can be undone" {
-  expect screen_after("1t{end}{escape}") == screen_after("1")
-  expect screen_after("1t{end}\r").contains("Solved!")
-  expect screen_after("1t{end}\ru") == screen_after("1")
+  expect on_sevenths().press("1t{end}{escape}") == on_sevenths().press("1")
+  expect on_sevenths().press("1t{end}{enter}").contains("Solved!")
+  expect on_sevenths().press("1t{end}{enter}u") == on_sevenths().press("1")
 }
 
 test "a step that rests on a guess says so" {
-  expect screen_after("t ").contains("(This supposes that seat 1 is 1.)")
+  expect on_sevenths().press("t ").contains("(This supposes that seat 1 is 1.)")
 }
 
 test "a step that rests on several guesses names them all" {
@@ -89,83 +77,60 @@ test "a step that rests on several guesses names them all" {
     step => step.supposed.size > 1 and step.point is not :suppose(_) | :retry(_, _, _)
   ) else panic("no step rests on several guesses")
   guesses = steps[at].supposed.map(guess => teacher.statement(position, guess))
-  expect screen_after("t{right.repeat(at)}", position, (200, 40))
+  expect Sitting.on(position, (200, 40))
+    .press("t{right.repeat(at)}")
     .contains("(This supposes that {words.listed(guesses, "and")}.)")
 }
 
 test "Tab skips the proof of a dead end" {
-  expect screen_after("{right}{right}4t\t").contains("Lift the 4 on seat 3.")
+  expect on_sevenths().press("{right}{right}4t{tab}").contains("Lift the 4 on seat 3.")
 }
 
 test "the menu finds a ring in another base, and remembers the choice" {
-  expect screen_after("n").contains("[6 seats]")
-  expect screen_after("n{down}{down}{right}\r").contains("seats, in base 12")
-  expect screen_after("n{down}{down}{right}\rn").contains("A new medium ring in base 12")
+  expect on_sevenths().press("n").contains("[6 seats]")
+  expect on_sevenths().press("n{down}{down}{right}{enter}").contains("seats, in base 12")
+  expect on_sevenths()
+    .press("n{down}{down}{right}{enter}n")
+    .contains("A new medium ring in base 12")
 }
 
 test "leaving the menu, or choosing a kind that doesn't exist, keeps the puzzle" {
-  expect screen_after("14n{down}{escape}") == screen_after("14")
-  expect screen_after("14n{up.repeat(9)}\r").contains("There's no short ring in base 6")
-  expect screen_after("14n{up.repeat(9)}\r{escape}") == screen_after("14")
+  expect on_sevenths().press("14n{down}{escape}") == on_sevenths().press("14")
+  expect on_sevenths().press("14n{up.repeat(9)}{enter}").contains("There's no short ring in base 6")
+  expect on_sevenths().press("14n{up.repeat(9)}{enter}{escape}") == on_sevenths().press("14")
 }
 
 test "the help opens and closes without touching the ring" {
-  expect screen_after("1?").contains("How to play")
-  expect screen_after("1?4") == screen_after("1")
+  expect on_sevenths().press("1?").contains("How to play")
+  expect on_sevenths().press("1?4") == on_sevenths().press("1")
 }
 
 test "the key line fits, and names this base's digits" {
-  expect screen_after("").contains("0-9 tile") and screen_after("").contains("q quit")
-  expect screen_after("", puzzle(12, "2497", [2])).contains("0-B tile")
+  expect on_sevenths().look().contains("0-9 tile") and on_sevenths().look().contains("q quit")
+  expect Sitting.on(puzzle(12, "2497", [2])).look().contains("0-B tile")
 }
 
 test "the lights run only around a solved ring" {
-  keys = each("142857", "t{end}\r")
-  var state = app_with(sevenths()), session = ui.Session.new((80, 24))
-  session.send_keys(keys)
-  before = session.render((edit provider) => with ui.View = edit provider { show(edit state) })
-  session.advance(light_beat)
-  after = session.render((edit provider) => with ui.View = edit provider { show(edit state) })
-  expect before.text() == after.text()
-  expect (before.runs() != after.runs()) == state.game.board.is_solved()
-}
-
-fn key_for(choice: u8) -> Text {
-  keys = [
-    "0", "1", "2", "3", "4", "5", "f", " ", "\r", "\t", "x", "u", "r", ">", "t", "t", "n", "?", "/",
-    "w",
-  ].map(key => Text(key)) + [up, down, left, right, end, escape].map(key => Text(key))
-  keys[choice % keys.size]
+  var sitting = on_sevenths()
+  shown = sitting.press(each("142857", "t{end}{enter}"))
+  colored = sitting.frame().runs()
+  expect sitting.wait(light_beat) == shown
+  expect (sitting.frame().runs() != colored) == sitting.state.game.board.is_solved()
 }
 
 test "no run of keys breaks the screen, and the teacher can always finish" (choices: List<u8>) {
-  var state = app_with(puzzle(6, "0313452421", [2, 3, 5])), session = ui.Session.new((80, 24))
+  var sitting = Sitting.on(puzzle(6, "0313452421", [2, 3, 5]))
   for choice in choices.first_items(40) {
-    session.send_keys(key_for(choice))
-    frame = session.render((edit provider) => with ui.View = edit provider { show(edit state) })
+    shown = sitting.press(key_for(choice))
 
     // Every screen ends with its keys.
-    expect frame.text().contains("Esc back") or frame.text().contains("q quit")
-    expect_shows_state(frame, state)
+    expect shown.contains("Esc back") or shown.contains("q quit")
+    sitting.expect_drawn_truly()
   }
 
-  for key in [Key.escape, Key.char('t'), Key.end, Key.enter] { _ = state.press(key) }
-  expect state.game.board.is_solved()
-}
-
-fn expect_shows_state(frame: Frame, state: App) {
-  match state.mode {
-    :playing => screen.expect_shows(frame, state.game.board, state.game.cursor, state.game.row)
-    :learning(place) =>
-      screen.expect_shows(frame, place.step().after, place.scene().seat, place.scene().row)
-    :choosing(_, _) | :reading_help => {}
-  }
-}
-
-fn expect_drawn_truly(edit state: App, columns: Int) {
-  var session = ui.Session.new((columns, 24))
-  frame = session.render((edit provider) => with ui.View = edit provider { show(edit state) })
-  expect_shows_state(frame, state)
+  // The first Esc may only dismiss a question.
+  for key in [escape, escape, "t", end, enter] { _ = sitting.press(key) }
+  expect sitting.state.game.board.is_solved()
 }
 
 test "every kind of dealt puzzle is drawn as it stands, in play and in a lesson" {
@@ -174,15 +139,15 @@ test "every kind of dealt puzzle is drawn as it stands, in play and in a lesson"
   dealt = helpers.deal(base, each(Length.all), seed: 400 + base) else return
   var rng = random.new(base)
   for position in [dealt.goals[0]] + List.filled_by(8, at => dealt.position(at % 4, edit rng)) {
-    var state = app_with(position)
-    for _ in 0..rng.below(position.size()) { _ = state.press(:right) }
-    for _ in 0..rng.below(4) { _ = state.press(:down) }
-    expect_drawn_truly(edit state, columns: 80)
-    expect_drawn_truly(edit state, columns: 81 + rng.below(280))
+    var sitting = Sitting.on(position)
+    _ = sitting.press(right.repeat(rng.below(position.size())) + down.repeat(rng.below(4)))
+    sitting.expect_drawn_truly()
+    _ = sitting.resize((81 + rng.below(280), 24))
+    sitting.expect_drawn_truly()
 
-    _ = state.press(:char('t'))
-    for _ in 0..rng.below(10) { _ = state.press(:right) }
-    expect_drawn_truly(edit state, columns: 80)
+    _ = sitting.resize((80, 24))
+    _ = sitting.press("t{right.repeat(rng.below(10))}")
+    sitting.expect_drawn_truly()
   }
 }
 
@@ -190,11 +155,12 @@ test "a ring of any size is drawn truly from every seat, with its leading zeros"
   set_time_limit(120s)
   size = each(4..=22)
   tiles = "000123456789ABCDEF0123"[..size]
-  var state = app_with(helpers.laid(puzzle(16, tiles, [2, 3, 10, 15]), tiles))
+  var sitting = Sitting.on(helpers.laid(puzzle(16, tiles, [2, 3, 10, 15]), tiles))
   for seat in 0..size {
     // The pointers follow the cursor around, so each seat gets one with others beside it.
-    for key in [Key.char(' '), Key.down, Key.right] { _ = state.press(key) }
-    expect_drawn_truly(edit state, columns: 80 + seat % 3)
+    _ = sitting.press(" {down}{right}")
+    _ = sitting.resize((80 + seat % 3, 24))
+    sitting.expect_drawn_truly()
   }
 }
 
@@ -202,53 +168,48 @@ test "every kind of ring is drawn truly at each width where its columns spread o
   set_time_limit(120s)
   base = each(6..=16)
   dealt = helpers.deal(base, each(Length.all), seed: 1) else return
-  var state = app_with(dealt.goals[0])
-  _ = state.press(:end)
 
   // The ring and the labels take 44 columns, and each seat takes two or three.
   columns = 44 + each(2, 3) * dealt.empty.size() - each(0, 1)
-  expect_drawn_truly(edit state, max(columns, 80))
+  var sitting = Sitting.on(dealt.goals[0], (max(columns, 80), 24))
+  _ = sitting.press(end)
+  sitting.expect_drawn_truly()
 }
 
 test "the two pointers at the bottom of a ring of 17 don't overlap" {
   position = helpers.laid(puzzle(10, "01234567890123456", [2, 3]), "", [8, 9])
-  expect screen_after("", position).contains("↓×3 ×2↓")
+  expect Sitting.on(position).look().contains("↓×3 ×2↓")
 }
 
 test "the longest ring scrolls truly past every seat" {
   set_time_limit(120s)
-  var dealer = Finder.new(1)
-  empty = dealer.find(15, :epic) else panic("there's such a ring")
-  var state = app_with(empty)
-  for key in [Key.char('t'), Key.end, Key.enter] { _ = state.press(key) }
+  var solving = Sitting.new(:epic, base: 15)
+  _ = solving.press("t{end}{enter}")
 
   // One tile moves to another's seat, so that there are bad marks to scroll out of sight.
-  var position = state.game.board
+  var position = solving.state.game.board
   moved = position.seats[100] else panic("it's full")
   position.lift(100)
   expect position.size() == 148 and position.seats[40] != moved and position.place(40, moved)
-  state = app_with(position)
+
+  var sitting = Sitting.on(position)
   for _ in 0..148 {
-    expect_drawn_truly(edit state, columns: 80)
-    _ = state.press(:right)
+    sitting.expect_drawn_truly()
+    _ = sitting.press(right)
   }
 }
 
-// What's shown once the window is large again, if `unseen` was typed while it was too small.
-fn screen_after_shrinking(keys: Str, unseen: Str, size: (Int, Int)) -> Text {
-  var state = app_with(sevenths()), session = ui.Session.new((80, 24)), shown = ""
-  for (window, typed) in [((80, 24), keys), (size, unseen), ((80, 24), "")] {
-    session.resize(window)
-    session.send_keys(typed)
-    shown =
-      session.render((edit provider) => with ui.View = edit provider { show(edit state) }).text()
-  }
-
-  shown
+// After `keys`, the window shrinks to `size`, and `unseen` is typed into it to no effect.
+fn expect_ignored(keys: Str, unseen: Str, size: (Int, Int)) {
+  var sitting = on_sevenths()
+  before = sitting.press(keys)
+  _ = sitting.resize(size)
+  _ = sitting.press(unseen)
+  expect sitting.resize((80, 24)) == before
 }
 
 test "the puzzle isn't thrown away behind the request for a larger window" {
-  expect screen_after_shrinking("142", unseen: "n\r", size: (60, 20)) == screen_after("142")
+  expect_ignored("142", unseen: "n{enter}", size: (60, 20))
 }
 
 test "on any screen, nothing that's typed into a window too small for it has any effect" (
@@ -257,75 +218,24 @@ test "on any screen, nothing that's typed into a window too small for it has any
   keys = each("14", "14t", "14/", "14n", "14?")
   unseen = choices.first_items(10).map(choice => key_for(choice)).join("")
   size = each((79, 24), (80, 23))
-  expect screen_after_shrinking(keys, unseen, size) == screen_after(keys)
+  expect_ignored(keys, unseen, size)
 }
 
 test "q quits at any size" {
-  var state = app_with(sevenths()), session = ui.Session.new(each((80, 24), (40, 10), (1, 1)))
-  session.send_keys(each("q", "Q"))
-  _ = session.render((edit provider) => with ui.View = edit provider { show(edit state) })
-  expect session.has_quit()
+  var sitting = Sitting.on(sevenths(), each((80, 24), (40, 10), (1, 1)))
+  _ = sitting.press(each("q", "Q"))
+  expect sitting.has_quit()
 }
-
-// A run of the program. Each method returns the text that's then on the screen.
-type Sitting { state: App, session: ui.Session }
-
-fn Sitting.new(length: Length = :short, base: PlayableBase = 10, seed: Int = 1) -> Sitting {
-  var dealer = Finder.new(seed)
-  first = dealer.find(base, length) else panic("there's no such kind of ring")
-  state = App.new(first, dealer, Menu { base, length })
-  Sitting { state, session: ui.Session.new((80, 24)) }
-}
-
-fn Sitting.look(edit self) -> Text {
-  @session.render((edit provider) => with ui.View = edit provider { show(edit @state) }).text()
-}
-
-fn Sitting.press(edit self, keys: Str) -> Text {
-  @session.send_keys(keys)
-  @look()
-}
-
-const quit_question = "Quit and lose this ring?"
-const ring_question = "Start a new ring and lose this one?"
 
 test "q asks before it loses a half-finished ring" {
   var sitting = Sitting.new()
   shown = sitting.press("07q")
-  expect not sitting.session.has_quit() and shown.contains(quit_question)
+  expect not sitting.has_quit() and shown.contains(quit_question)
 }
 
 test "a new ring asks before it replaces a half-finished one" {
   var sitting = Sitting.new()
-  expect sitting.press("07n\r").contains(ring_question)
-}
-
-fn Sitting.resize(edit self, size: (Int, Int)) -> Text {
-  @session.resize(size)
-  @look()
-}
-
-fn pasted(text: Str) -> Text { "\x1b[200~{text}\x1b[201~" }
-
-const page_down = "\x1b[6~"
-const alt_y = "\x1by"
-
-// Anything that a player can do but Ctrl-C. The keys that can lose a ring come up most often.
-type Act = quit | yes | menu | enter | clear | undo | other_key(u8) | odd_input(u8) | resize(Bool)
-
-fn Sitting.act(edit self, act: Act) -> Text {
-  odd: List<Text> = [" ", "Q", page_down, alt_y, "\x19", "\x1b[Z", pasted("y"), pasted("qy")]
-  match act {
-    :quit => @press("q")
-    :yes => @press("y")
-    :menu => @press("n")
-    :enter => @press("\r")
-    :clear => @press("r")
-    :undo => @press("u")
-    :other_key(choice) => @press(key_for(choice))
-    :odd_input(choice) => @press(odd[choice % odd.size])
-    :resize(is_large) => @resize(if is_large { (80, 24) } else { (60, 20) })
-  }
+  expect sitting.press("07n{enter}").contains(ring_question)
 }
 
 fn has_pieces(position: Board) -> Bool {
@@ -344,7 +254,7 @@ test "a half-finished ring is only lost by a y to a question that's on the scree
 ) {
   var sitting = Sitting.new()
   var shown = sitting.press(
-    each("07", " ", "0t{end}", "0/{end}", "0n", "0?", "07rn", "  ", "0{left}xt", "t{end}\r")
+    each("07", " ", "0t{end}", "0/{end}", "0n", "0?", "07rn", "  ", "0{left}xt", "t{end}{enter}")
   )
   for act in acts.first_items(30) {
     mine = sitting.state.game
@@ -354,11 +264,11 @@ test "a half-finished ring is only lost by a y to a question that's on the scree
     now = sitting.state.game
     is_replaced = now.board.tiles != mine.board.tiles or (was_in_menu and now != mine)
     if has_work_to_lose(mine) {
-      expect sitting.session.has_quit() == (act is :yes and asked.contains(quit_question))
+      expect sitting.has_quit() == (act is :yes and asked.contains(quit_question))
       expect is_replaced == (act is :yes and asked.contains(ring_question))
     }
 
-    if sitting.session.has_quit() { return }
+    if sitting.has_quit() { return }
     expect has_work_to_lose(now) or not shown.contains("and lose this")
   }
 }
@@ -370,21 +280,21 @@ test "any other key only dismisses the question about quitting, and y quits" {
   expect sitting.press("q").contains("y means yes. Any other key goes back.")
   expect sitting.press("6") == two_tiles
   expect sitting.press("qq") == two_tiles
-  expect sitting.press("u{left}") == one_tile and not sitting.session.has_quit()
+  expect sitting.press("u{left}") == one_tile and not sitting.has_quit()
   _ = sitting.press(each("qy", "QY"))
-  expect sitting.session.has_quit()
+  expect sitting.has_quit()
 }
 
 test "going back from a new ring keeps mine, and doesn't change what's dealt next" {
   var sitting = Sitting.new(), fresh = Sitting.new()
   mine = sitting.press("07")
   choices = sitting.press("n")
-  expect sitting.press("\r").contains("y means yes. Any other key goes back.")
-  expect sitting.press("\r") == choices and choices.contains("A new short ring in base 10")
+  expect sitting.press(enter).contains("y means yes. Any other key goes back.")
+  expect sitting.press(enter) == choices and choices.contains("A new short ring in base 10")
   expect sitting.press(escape) == mine
 
-  dealt = sitting.press(each("n y", "n\rY"))
-  expect dealt == fresh.press("n\r") and dealt.contains("tray  1   3   4   5   6   8")
+  dealt = sitting.press(each("n y", "n{enter}Y"))
+  expect dealt == fresh.press("n{enter}") and dealt.contains("tray  1   3   4   5   6   8")
 }
 
 test "nothing asks if my own ring is solved, or is empty with no half-finished one to undo to" {
@@ -393,51 +303,51 @@ test "nothing asks if my own ring is solved, or is empty with no half-finished o
     (Length.short, "r"),
     (Length.short, "0u"),
     (Length.short, "t "),
-    (Length.short, "t\x1b[F\r"),
-    (Length.short, "t\x1b[F\rr"),
-    (Length.short, "0t\x1b[F\r"),
+    (Length.short, "t{end}{enter}"),
+    (Length.short, "t{end}{enter}r"),
+    (Length.short, "0t{end}{enter}"),
     (Length.long, ""),
   )
   var quitting = Sitting.new(length), dealing = Sitting.new(length)
   _ = quitting.press("{keys}q")
-  expect quitting.session.has_quit()
+  expect quitting.has_quit()
 
   _ = dealing.press("{keys}{escape}")
-  expect dealing.press("n{down}\r").contains("seats, in base 11")
+  expect dealing.press("n{down}{enter}").contains("seats, in base 11")
 }
 
 test "a ring that's just been cleared is asked about, and can still be brought back" {
   var sitting = Sitting.new()
   expect sitting.press("{end}329rq").contains(quit_question)
-  expect sitting.press(" r<n\r").contains(ring_question)
+  expect sitting.press(" r<n{enter}").contains(ring_question)
   _ = sitting.press(" {escape}")
-  expect sitting.ring_after("u") == "···923" and not sitting.session.has_quit()
+  expect sitting.ring_after("u") == "···923" and not sitting.has_quit()
   _ = sitting.press("rqy")
-  expect sitting.session.has_quit()
+  expect sitting.has_quit()
 }
 
 test "q asks however the ring was emptied" {
-  keys = each("0\x1b[D\x7f", "  ", "0r", "0r7u")
+  keys = each("0{left}{backspace}", "  ", "0r", "0r7u")
   var sitting = Sitting.new(each(Length.short, Length.long))
-  expect sitting.press("{keys}q").contains(quit_question) and not sitting.session.has_quit()
+  expect sitting.press("{keys}q").contains(quit_question) and not sitting.has_quit()
 }
 
 test "choosing a kind that has no rings doesn't ask" {
   var sitting = Sitting.new()
   before = sitting.press("0n{up.repeat(4)}")
-  expect sitting.press("\r") == before and before.contains("There's no short ring in base 6")
+  expect sitting.press(enter) == before and before.contains("There's no short ring in base 6")
   expect sitting.press("q").contains(quit_question)
 }
 
 test "on every screen, each key but y goes back to just what was there" {
   (keys, asking) =
-    each((" ", "q"), ("0t\x1b[F", "q"), ("0?", "q"), ("0n\x1b[B", "q"), ("0n\x1b[B", "\r"))
+    each((" ", "q"), ("0t{end}", "q"), ("0?", "q"), ("0n{down}", "q"), ("0n{down}", enter))
   var sitting = Sitting.new()
   before = sitting.press(keys)
-  unusual: List<Text> = ["q", page_down, alt_y, "\x19", "\x1b[Z", "\x7f", "\x0c"]
-  for answer in unusual + List.filled_by(26, choice => key_for(u8(choice))) {
+  unusual: List<Text> = ["q", page_down, alt_y, ctrl_y, shift_tab, backspace, ctrl_l]
+  for answer in unusual + game_keys() {
     expect sitting.press(asking).contains(if asking == "q" { quit_question } else { ring_question })
-    expect sitting.press(answer) == before and not sitting.session.has_quit()
+    expect sitting.press(answer) == before and not sitting.has_quit()
   }
 }
 
@@ -457,13 +367,13 @@ test "in a window that's too small, q asks, and can be answered" {
   expect sitting.press("q").contains(quit_question)
   expect sitting.press("n") == request and request.contains("Please enlarge this")
   _ = sitting.press("qy")
-  expect sitting.session.has_quit()
+  expect sitting.has_quit()
 }
 
 test "the question about a new ring waits, unanswered, while the window is too small" {
   var sitting = Sitting.new()
   mine = sitting.press("0")
-  asked = sitting.press("n\r")
+  asked = sitting.press("n{enter}")
   request = sitting.resize((60, 20))
   expect request.contains("Please enlarge this window")
   expect sitting.press(each("y", "n", "qn", "qny")) == request
@@ -471,8 +381,6 @@ test "the question about a new ring waits, unanswered, while the window is too s
   _ = sitting.press(escape)
   expect sitting.press(escape) == mine
 }
-
-const ctrl_h = "\x08"
 
 test "Ctrl-H lifts a tile, and steps back in a lesson" {
   var playing = Sitting.new(), learning = Sitting.new()
@@ -492,10 +400,13 @@ fn expect_same_key(alias: Str, usual: Str, keys: Str, acts: [Act]) {
 }
 
 test "on every screen, Ctrl-H does just what Backspace does" (acts: List<Act>) {
-  expect_same_key(ctrl_h, "\x7f", each("07{left}", "0t{end}", "0n", "0?", "0q", "0n\r"), acts)
+  expect_same_key(
+    ctrl_h,
+    backspace,
+    each("07{left}", "0t{end}", "0n", "0?", "0q", "0n{enter}"),
+    acts,
+  )
 }
-
-const ctrl_j = "\n"
 
 test "Ctrl-J keeps a lesson's board, deals from the menu, and only dismisses a question" {
   var learning = Sitting.new(), dealing = Sitting.new(), asking = Sitting.new()
@@ -503,27 +414,25 @@ test "Ctrl-J keeps a lesson's board, deals from the menu, and only dismisses a q
   expect dealing.press("n{ctrl_j}").contains("tray  1   3   4   5   6   8")
 
   mine = asking.press("0")
-  expect asking.press("q{ctrl_j}") == mine and not asking.session.has_quit()
+  expect asking.press("q{ctrl_j}") == mine and not asking.has_quit()
 }
 
 test "on every screen, Ctrl-J does just what Enter does" (acts: List<Act>) {
-  keys = each("07", "5", "0t{end}", "0/{end}", "n", "0n", "0?", "0q", "0n\r")
-  expect_same_key(ctrl_j, "\r", keys, acts)
+  keys = each("07", "5", "0t{end}", "0/{end}", "n", "0n", "0?", "0q", "0n{enter}")
+  expect_same_key(ctrl_j, enter, keys, acts)
 }
 
 test "the help names every key that lifts a tile, and still fits" {
-  shown = screen_after("?")
+  shown = on_sevenths().press("?")
   expect shown.contains("Backspace  lift a tile") and shown.contains("Delete x   also lift a tile")
   expect shown.contains("scroll the words") and shown.contains("the way you last moved it.")
 }
 
 test "the menu offers only the sizes that are dealt" {
-  shown = screen_after("n{down.repeat(3)}{right}{right}")
+  shown = on_sevenths().press("n{down.repeat(3)}{right}{right}")
   expect shown.contains("[20–21 seats]") and shown.contains("A new long ring in base 13")
   expect shown.contains("base 10    6 seats         15–18 seats     22–28 seats     42–58 seats")
 }
-
-const paste_message = "Pasting isn't supported. Type the tiles one at a time"
 
 test "a paste places nothing, and says so until the next key" {
   var sitting = Sitting.new()
@@ -531,24 +440,25 @@ test "a paste places nothing, and says so until the next key" {
   expect shown.contains(paste_message) and shown.count("○") == 6
   expect not sitting.press("0").contains(paste_message)
   expect sitting.state.game.board.seats == helpers.partial("0.....")
-  expect sitting.press("q{pasted("y")}").contains(quit_question) and not sitting.session.has_quit()
+  expect sitting.press("q{pasted("y")}").contains(quit_question) and not sitting.has_quit()
 }
 
 test "a paste gets its message in play, and changes nothing else on any screen" (
   acts: List<Act>,
   choices: List<u8>,
 ) {
-  keys = each("", "07", "t{end}\r", "0t", "0n", "0?", "0q", "0n\r")
+  keys = each("", "07", "t{end}{enter}", "0t", "0n", "0?", "0q", "0n{enter}")
   var sitting = Sitting.new(), unpasted = Sitting.new()
   expect sitting.press(keys) == unpasted.press(keys)
   for act in acts.first_items(5) { expect sitting.act(act) == unpasted.act(act) }
-  if sitting.session.has_quit() { return }
+  if sitting.has_quit() { return }
 
   before = sitting.look()
   mine = sitting.state.game.board
-  text = choices.first_items(10).map(choice => ["y", "q", "0", "7", "n", "\r"][choice % 6]).join("")
+  text =
+    choices.first_items(10).map(choice => ["y", "q", "0", "7", "n", enter][choice % 6]).join("")
   after = sitting.press(pasted(text))
-  expect sitting.state.game.board == mine and not sitting.session.has_quit()
+  expect sitting.state.game.board == mine and not sitting.has_quit()
   if before.contains("Space pointer") and not before.contains(quit_question) {
     expect after.contains(paste_message)
   } else {
@@ -559,7 +469,7 @@ test "a paste gets its message in play, and changes nothing else on any screen" 
 test "the message about pasting goes at any key, even one that does nothing" {
   var sitting = Sitting.new(), other = Sitting.new()
   expect sitting.press("0{pasted("7")}").contains(paste_message)
-  keys = each("7", "z", "qn", page_down, ctrl_h, alt_y, "\x19")
+  keys = each("7", "z", "qn", page_down, ctrl_h, alt_y, ctrl_y)
   expect sitting.press(keys) == other.press("0{keys}")
 }
 
@@ -571,32 +481,10 @@ test "the message about pasting outlasts a change of size" {
   expect sitting.resize((80, 24)).contains(paste_message)
 }
 
-const home = "\x1b[H"
-
-// The heading and the words under it, with no line breaks.
-fn words_on(shown: Str) -> Text { shown.lines()[16..23].join(" ").words().list().join(" ") }
-
-// The words of a lesson's step, as far as they're shown without scrolling.
-fn Sitting.step(edit self, number: Size) -> Text {
-  words_on(@press("{home}{right.repeat(number - 1)}"))
-}
-
-fn expect_says(text: Str, phrases: [Str]) {
-  for phrase in phrases { expect text.contains(phrase) }
-}
-
-// The ring that the lesson ends in, and the seats of its pointers.
-fn Sitting.ending(edit self) -> (Text, List<Int>) {
-  expect @press(end).contains("Every column works")
-  :learning(place) = @state.mode else panic("no lesson is open")
-  last = place.step().after
-  (reading.spelled(last), last.rows.map(row => (row.start else panic("it's placed")) + 1))
-}
-
 test "/ is named in play, beside the longest message, and in the help" {
-  expect screen_after("").contains("/ for long division")
-  expect_says(screen_after(pasted("1")), [paste_message, "/ for long division", "q quit"])
-  expect_says(screen_after("?"), ["/          teach me by long division", "find a new ring"])
+  expect on_sevenths().look().contains("/ for long division")
+  expect_says(on_sevenths().press(pasted("1")), [paste_message, "/ for long division", "q quit"])
+  expect_says(on_sevenths().press("?"), ["/          teach me by long division", "find a new ring"])
 }
 
 test "/ finds the fraction from an empty ring, and Tab passes over the division" {
@@ -608,15 +496,15 @@ test "/ finds the fraction from an empty ring, and Tab passes over the division"
   expect_says(sitting.step(5), ["7/91 = 1/13"])
   expect_says(sitting.step(7), ["10 × 10 = 7 × 13 + 9"])
   expect_says(sitting.step(6), ["1 × 10 = 0 × 13 + 10"])
-  expect_says(words_on(sitting.press("\t")), ["step 12 of", "N×3 starts at seat 5", "seat 5 is 3,"])
-  expect_says(words_on(sitting.press("\t")), ["step 13 of", "N×4 starts at seat 6"])
+  expect_says(words_on(sitting.press(tab)), ["step 12 of", "N×3 starts at seat 5", "seat 5 is 3,"])
+  expect_says(words_on(sitting.press(tab)), ["step 13 of", "N×4 starts at seat 6"])
   expect sitting.ending() == ("076923", [5, 6])
 }
 
 test "before the division, Tab goes on one step, or past the division if that's next" {
   var sitting = Sitting.new()
-  expect sitting.press("/\t\t\t\t").contains("step 5 of")
-  expect sitting.press("\t").contains("step 12 of")
+  expect sitting.press("/{tab}{tab}{tab}{tab}").contains("step 5 of")
+  expect sitting.press(tab).contains("step 12 of")
 }
 
 test "the numerators that fail can all be scrolled to" {
@@ -657,7 +545,7 @@ test "my ring is safe during /, and keeping its board is one undo" {
   expect sitting.press(escape) == last_step
   expect sitting.press(escape) == mine
 
-  expect_says(sitting.press("/{end}\r"), ["Solved!", "N = 076923"])
+  expect_says(sitting.press("/{end}{enter}"), ["Solved!", "N = 076923"])
   expect sitting.press("/").contains("step 1 of 14") and sitting.step(5).contains("= 1/13")
   _ = sitting.press(escape)
   expect sitting.press("u") == mine
@@ -722,33 +610,22 @@ test "on every kind of puzzle, each step of / is drawn truly, and only long list
   set_time_limit(120s)
   base = each(6..=16)
   dealt = helpers.deal(base, each(Length.all), seed: 600 + base) else return
-  var rng = random.new(base), session = ui.Session.new((80, 24))
-  var state = app_with(dealt.position(2, edit rng))
-  session.send_keys("/")
+  var rng = random.new(base)
+  var sitting = Sitting.on(dealt.position(2, edit rng))
+  var shown = words_on(sitting.press("/"))
   loop {
-    frame = session.render((edit provider) => with ui.View = edit provider { show(edit state) })
-    expect_shows_state(frame, state)
+    sitting.expect_drawn_truly()
 
-    :learning(place) = state.mode else panic("the lesson is open")
+    place = sitting.place_in_lesson()
     passage = teacher.explain(place.step())
-    shown = words_on(frame.text())
     expect shown.contains(" {passage.heading} ")
     if place.step().point is :solved { return }
 
     is_list = place.step().point is :by_division(:numerators(_) | :lift(_, _))
     expect is_list or shown.ends_with(passage.lines.join(" "))
-    session.send_keys(if place.at < 24 { right } else { "\t" })
+    shown = words_on(sitting.press(if place.at < 24 { right } else { tab }))
   }
 }
-
-// N after these keys, with a dot for each empty seat. The screen has to show the same.
-fn Sitting.ring_after(edit self, keys: Str) -> Text {
-  _ = @press(keys)
-  expect_drawn_truly(edit @state, columns: 80)
-  words.with_gaps(@state.game.board.seats)
-}
-
-const no_digits_message = "N×3 has no digits to write"
 
 test "w writes a worked digit, and then has none to write" {
   var sitting = Sitting.new()
@@ -831,14 +708,9 @@ test "both of w's own messages go at any key, even one that does nothing" {
   (before, message) = each(("3", "Place the pointer of N×3 first"), (" ", no_digits_message))
   var sitting = Sitting.new(), other = Sitting.new()
   expect sitting.press("{before}w").contains(message)
-  keys = each("7", "z", "qn", page_down, ctrl_h, alt_y, "\x19")
+  keys = each("7", "z", "qn", page_down, ctrl_h, alt_y, ctrl_y)
   expect sitting.press(keys) == other.press("{before}{keys}")
 }
-
-const shift_tab = "\x1b[Z"
-const ctrl_left = "\x1b[1;5D"
-const alt_a = "\x1ba"
-const ctrl_a = "\x01"
 
 test "a message goes at a key with Shift, Ctrl or Alt" {
   var sitting = Sitting.new()
@@ -862,25 +734,21 @@ test "after any key, whatever is held with it, it's as if there had been no mess
     ("", "3", "has no 3 tile"),
     ("1", "1", "Every 1 is on the ring"),
     ("", " ", "bolted down"),
-    ("\t", "w", "Place the pointer"),
+    (tab, "w", "Place the pointer"),
     ("", "w", "no digits to write"),
     ("", "u", "nothing to undo"),
-    ("", "\x1b[200~1\x1b[201~", "Pasting isn't"),
+    ("", pasted("1"), "Pasting isn't"),
   )
   var rows = sevenths().rows
   rows[0] = board.Row { times: rows[0].times, start: 2, is_bolted: true }
-  state = app_with(Board.new(10, sevenths().tiles, rows))
-  var told = Sitting { state, session: ui.Session.new((80, 24)) }
-  var untold = Sitting { state, session: ui.Session.new((80, 24)) }
+  bolted = Board.new(10, sevenths().tiles, rows)
+  var told = Sitting.on(bolted), untold = Sitting.on(bolted)
   expect told.press("{keys}{cause}").contains(message) and not untold.press(keys).contains(message)
-
-  told.session.send_event(:key(key, mods))
-  untold.session.send_event(:key(key, mods))
-  expect told.look() == untold.look()
+  expect told.press_with(key, mods) == untold.press_with(key, mods)
 }
 
 test "the help names w, and none of it is covered or cut off" {
-  expect_says(screen_after("?"), [
+  expect_says(on_sevenths().press("?"), [
     "How to play",
     "142857 × 3 = 428571.",
     "A to F are the digits 10 to 15.",
@@ -900,7 +768,7 @@ fn first_line_on(shown: Str) -> Text { shown.lines()[17].trim() }
 
 test "the teacher names the turn that would solve the longest ring" {
   var sitting = Sitting.new(:epic, base: 15)
-  shown = sitting.press("t{end}\r<t")
+  shown = sitting.press("t{end}{enter}<t")
   expect first_line_on(shown) == "{turn_advice} > once."
   expect_says(shown, ["step 1 of 137", "N×B would need more than 148 digits"])
   _ = sitting.press(escape)
@@ -912,7 +780,7 @@ test "the teacher names the fewest presses, and > on a tie" {
     ("769230", "> once"),
     ("76", "> once"),
     ("692307", "> 2 times"),
-    ("923076\x1b[D\x1b[D ", "< once"),
+    ("923076{left}{left} ", "< once"),
   )
   var sitting = Sitting.new()
   expect first_line_on(sitting.press("{keys}t")) == "{turn_advice} {presses}."
