@@ -1,6 +1,4 @@
-import ./helpers { laid, number, partial, puzzle }
-
-fn sevenths() -> Board { puzzle(10, "142857", [2, 3]) }
+import ./helpers { laid, number, partial, puzzle, sevenths }
 
 expect laid(sevenths(), "142857", [2, 1]).is_solved()
 

@@ -25,6 +25,9 @@ pub fn puzzle(base: Base, tiles: Str, multipliers: [Digit]) -> Board {
   )
 }
 
+// Its valid rings are 142857 and 285714.
+pub fn sevenths() -> Board { puzzle(10, "142857", [2, 3]) }
+
 // Lays out tiles with gaps, and the first few pointers.
 pub fn laid(take position: Board, seats: Str, starts: [Size] = []) -> Board {
   for seat, place in partial(seats) {

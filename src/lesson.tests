@@ -1,9 +1,7 @@
 import random
 import ./digits
 import ./finder { Length }
-import ./helpers { laid, puzzle }
-
-fn sevenths() -> Board { puzzle(10, "142857", [2, 3]) }
+import ./helpers { laid, puzzle, sevenths }
 
 fn last_ring(steps: [Step]) -> Text {
   last = steps.last() else panic("a lesson has steps")

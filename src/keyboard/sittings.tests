@@ -4,6 +4,7 @@ import extra/tui { Frame, Key, Mods }
 import ../app { App }
 import ../board { Board }
 import ../finder { Finder, Length, PlayableBase }
+import ../helpers
 import ../menu { Menu }
 import ../reading
 import ../screen
@@ -28,6 +29,8 @@ pub fn Sitting.on(position: Board, size: (Int, Int) = (80, 24)) -> Sitting {
   state = App.new(position, Finder.new(1), Menu { base: 10, length: :short })
   Sitting { state, session: ui.Session.new(size) }
 }
+
+pub fn on_sevenths() -> Sitting { Sitting.on(helpers.sevenths()) }
 
 pub fn Sitting.frame(edit self) -> Frame {
   @session.render((edit provider) => with ui.View = edit provider { view.show(edit @state) })

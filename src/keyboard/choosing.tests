@@ -1,0 +1,23 @@
+// The menu of new rings.
+import ./codes { down, enter, escape, right, up }
+import ./sittings { on_sevenths }
+
+test "the menu finds a ring in another base, and remembers the choice" {
+  expect on_sevenths().press("n").contains("[6 seats]")
+  expect on_sevenths().press("n{down}{down}{right}{enter}").contains("seats, in base 12")
+  expect on_sevenths()
+    .press("n{down}{down}{right}{enter}n")
+    .contains("A new medium ring in base 12")
+}
+
+test "leaving the menu, or choosing a kind that doesn't exist, keeps the puzzle" {
+  expect on_sevenths().press("14n{down}{escape}") == on_sevenths().press("14")
+  expect on_sevenths().press("14n{up.repeat(9)}{enter}").contains("There's no short ring in base 6")
+  expect on_sevenths().press("14n{up.repeat(9)}{enter}{escape}") == on_sevenths().press("14")
+}
+
+test "the menu offers only the sizes that are dealt" {
+  shown = on_sevenths().press("n{down.repeat(3)}{right}{right}")
+  expect shown.contains("[20–21 seats]") and shown.contains("A new long ring in base 13")
+  expect shown.contains("base 10    6 seats         15–18 seats     22–28 seats     42–58 seats")
+}
