@@ -1,65 +1,64 @@
 // How long a message such as "This puzzle has no 5 tile" stays.
 import extra/tui { Key, Mods }
-import ../board { Board }
+import ../board { Board, Row }
 import ../helpers { sevenths }
 import ./codes {
   alt_a, alt_y, ctrl_a, ctrl_h, ctrl_left, ctrl_y, end, page_down, pasted, right, shift_tab, tab,
 }
-import ./sittings { Sitting, no_digits_message, on_sevenths, paste_message }
+import ./sittings { Sitting, no_digits_message, paste_message }
 
-test "a refusal is shown until the next key" {
-  expect on_sevenths().press("3").contains("This puzzle has no 3 tile")
-  expect not on_sevenths().press("3{right}").contains("no 3 tile")
+fn with_a_bolt() -> Sitting {
+  var rows = sevenths().rows
+  rows[0] = Row { times: rows[0].times, start: 2, is_bolted: true }
+  Sitting.on(Board.new(10, sevenths().tiles, rows))
 }
 
-test "the message about pasting goes at any key, even one that does nothing" {
-  var sitting = Sitting.new(), other = Sitting.new()
-  expect sitting.press("0{pasted("7")}").contains(paste_message)
-  keys = each("7", "z", "qn", page_down, ctrl_h, alt_y, ctrl_y)
-  expect sitting.press(keys) == other.press("0{keys}")
+// Two runs that are the same, except that `told` is showing a message.
+data Twins { told: Sitting, untold: Sitting }
+
+// The test that calls this runs once for each way to get a message.
+fn each_message() -> Twins {
+  (is_bolted, keys, cause, message) = each(
+    (false, "", "5", "This puzzle has no 5 tile"),
+    (false, "{end}7 ", "w", "This puzzle has no 1 tile"),
+    (false, "3", "w", "Place the pointer of N×3 first"),
+    (false, " ", "w", no_digits_message),
+    (false, "", "u", "nothing to undo"),
+    (false, "0", pasted("7"), paste_message),
+    (true, "", "f", "F isn't a digit"),
+    (true, "", "3", "This puzzle has no 3 tile"),
+    (true, "1", "1", "Every 1 is on the ring"),
+    (true, "", " ", "bolted down"),
+    (true, tab, "w", "Place the pointer"),
+    (true, "", "w", "no digits to write"),
+    (true, "", "u", "nothing to undo"),
+    (true, "", pasted("1"), paste_message),
+  )
+  start = if is_bolted { with_a_bolt() } else { Sitting.new() }
+  var twins = Twins { told: start, untold: start }
+  expect twins.told.press("{keys}{cause}").contains(message)
+  expect not twins.untold.press(keys).contains(message)
+  twins
 }
 
-test "both of w's own messages go at any key, even one that does nothing" {
-  (before, message) = each(("3", "Place the pointer of N×3 first"), (" ", no_digits_message))
-  var sitting = Sitting.new(), other = Sitting.new()
-  expect sitting.press("{before}w").contains(message)
-  keys = each("7", "z", "qn", page_down, ctrl_h, alt_y, ctrl_y)
-  expect sitting.press(keys) == other.press("{before}{keys}")
+test "a message goes at the next key, even one that does nothing or a q that I go back from" {
+  var twins = each_message()
+  keys = each("7", right, ctrl_h, "z", page_down, "qn")
+  expect twins.told.press(keys) == twins.untold.press(keys)
 }
 
-test "a message goes at a key with Shift, Ctrl or Alt" {
-  var sitting = Sitting.new()
-  before = sitting.look()
-  expect sitting.press(each("5", "u")) != before
-  expect sitting.press(each(shift_tab, ctrl_left, alt_a, ctrl_a)) == before
-}
-
-test "w's message about a tile goes at Shift-Tab" {
-  var sitting = Sitting.new()
-  expect sitting.press("{end}7 w").contains("This puzzle has no 1 tile")
-  expect not sitting.press(shift_tab).contains("no 1 tile") and sitting.ring_after("") == "·····7"
+test "a key with Shift, Ctrl or Alt takes the message away, and does nothing else" {
+  var twins = each_message()
+  key = each(shift_tab, ctrl_left, ctrl_a, ctrl_y, alt_a, alt_y)
+  expect twins.told.press(key) == twins.untold.look()
 }
 
 test "after any key, whatever is held with it, it's as if there had been no message" (
   key: Key,
   mods: Mods,
 ) {
-  (keys, cause, message) = each(
-    ("", "f", "F isn't a digit"),
-    ("", "3", "has no 3 tile"),
-    ("1", "1", "Every 1 is on the ring"),
-    ("", " ", "bolted down"),
-    (tab, "w", "Place the pointer"),
-    ("", "w", "no digits to write"),
-    ("", "u", "nothing to undo"),
-    ("", pasted("1"), "Pasting isn't"),
-  )
-  var rows = sevenths().rows
-  rows[0] = board.Row { times: rows[0].times, start: 2, is_bolted: true }
-  bolted = Board.new(10, sevenths().tiles, rows)
-  var told = Sitting.on(bolted), untold = Sitting.on(bolted)
-  expect told.press("{keys}{cause}").contains(message) and not untold.press(keys).contains(message)
-  expect told.press_with(key, mods) == untold.press_with(key, mods)
+  var twins = each_message()
+  expect twins.told.press_with(key, mods) == twins.untold.press_with(key, mods)
 }
 
 test "the message about pasting outlasts a change of size" {
