@@ -116,5 +116,11 @@ test "--help says which length is the default" {
 
 test "a base that isn't offered is refused" {
   Env.arguments = ["--base", each("5", "17")]
+  expect main() == 2 and Log.lines == ["carousel: --base must be 6 to 16 (see --help)"]
+}
+
+test "a length that doesn't exist is refused" {
+  Env.arguments = ["--length", "huge"]
   expect main() == 2
+  expect Log.lines == ["carousel: --length has to be one of short, medium, long, epic (see --help)"]
 }

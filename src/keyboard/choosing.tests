@@ -1,6 +1,6 @@
 // The menu of new rings.
-import ./codes { down, enter, escape, right, up }
-import ./sittings { on_sevenths }
+import ./codes { down, enter, escape, left, right, up }
+import ./sittings { Sitting, expect_says, on_sevenths }
 
 test "the menu finds a ring in another base, and remembers the choice" {
   expect on_sevenths().press("n").contains("[6 seats]")
@@ -8,6 +8,18 @@ test "the menu finds a ring in another base, and remembers the choice" {
   expect on_sevenths()
     .press("n{down}{down}{right}{enter}n")
     .contains("A new medium ring in base 12")
+}
+
+test "the arrows stop at the menu's edges, and a choice that isn't dealt is forgotten" {
+  var sitting = Sitting.new()
+  expect sitting.press("n{left}").contains("A new short ring in base 10")
+  expect sitting.press(down.repeat(9) + right.repeat(5)).contains("A new epic ring in base 16")
+  _ = sitting.press(escape)
+  expect sitting.press("n").contains("A new short ring in base 10")
+  expect_says(sitting.press("{down}{down}{right}{enter}"), [
+    "11 seats, in base 12",
+    "tray  2   3   5   5   7   7   8   9   A   A   B",
+  ])
 }
 
 test "leaving the menu, or choosing a kind that doesn't exist, keeps the puzzle" {

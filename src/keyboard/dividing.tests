@@ -3,7 +3,7 @@ import random
 import ../finder { Length }
 import ../helpers
 import ../teacher
-import ./codes { down, end, enter, escape, right, tab }
+import ./codes { backspace, down, end, enter, escape, right, tab }
 import ./sittings { Sitting, expect_says, quit_question, words_on }
 
 test "/ finds the fraction from an empty ring, and Tab passes over the division" {
@@ -68,6 +68,14 @@ test "my ring is safe during /, and keeping its board is one undo" {
   expect sitting.press("/").contains("step 1 of 14") and sitting.step(5).contains("= 1/13")
   _ = sitting.press(escape)
   expect sitting.press("u") == mine
+}
+
+test "Space and t step on, Backspace steps back, and a board can be kept partway" {
+  var sitting = Sitting.new()
+  expect sitting.press("/ t {backspace}").contains("step 3 of 14")
+  expect sitting.ring_after("tttt{enter}") == "07····"
+  expect sitting.state.mode is :playing and sitting.state.game.cursor == 0
+  expect sitting.ring_after("u") == "······"
 }
 
 test "/ on a long ring needs only the bolt" {

@@ -8,6 +8,12 @@ test "the help opens and closes without touching the ring" {
   expect on_sevenths().press("1?4") == on_sevenths().press("1")
 }
 
+test "h opens the help too, and the tile that closes it isn't placed" {
+  var sitting = Sitting.new()
+  expect sitting.press("07.,,h").contains("How to play")
+  expect sitting.ring_after("2") == "7····0" and not sitting.look().contains("How to play")
+}
+
 test "the help names every key that lifts a tile, and still fits" {
   shown = on_sevenths().press("?")
   expect shown.contains("Backspace  lift a tile") and shown.contains("Delete x   also lift a tile")

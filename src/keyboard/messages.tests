@@ -68,3 +68,21 @@ test "the message about pasting outlasts a change of size" {
   _ = sitting.press(pasted(""))
   expect sitting.resize((80, 24)).contains(paste_message)
 }
+
+test "a key that's typed into a window that's too small leaves the message" {
+  var sitting = Sitting.new()
+  told = sitting.press("5")
+  _ = sitting.resize((60, 20))
+  _ = sitting.press("0")
+  expect sitting.resize((80, 24)) == told and told.contains("This puzzle has no 5 tile")
+  expect sitting.ring_after("0") == "0·····" and not sitting.look().contains("no 5 tile")
+}
+
+test "q still acts in a window that's too small, so it takes the message away" {
+  var sitting = Sitting.new()
+  untold = sitting.press("0")
+  expect sitting.press("5") != untold
+  _ = sitting.resize((60, 20))
+  _ = sitting.press("qn")
+  expect sitting.resize((80, 24)) == untold
+}
