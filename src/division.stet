@@ -8,6 +8,7 @@ import ./long_division { Ratio }
 import ./numerators { Success, Survey }
 import ./objections
 import ./reasoning { Move }
+import ./comparing
 
 // From `lift` on, the fraction is in lowest terms.
 pub type Point =
@@ -60,8 +61,8 @@ pub fn teach(position: Board) -> List<Step> {
   steps.push(said(:choice(choice_of(chosen, survey, position)), position))
 
   fraction = chosen.fraction.in_lowest_terms()
-  misfits = lesson.differences(position, chosen.ring)
-  var current = lesson.without(copy position, misfits)
+  misfits = comparing.differences(position, chosen.ring)
+  var current = comparing.without(copy position, misfits)
   if not misfits.is_empty() {
     steps.push(made(:lift(fraction, misfits), position, current))
   }
@@ -80,7 +81,7 @@ fn nearest(survey: Survey, position: Board) -> Success {
   claim numerators.is_written_by(result.ring, result.fraction, position)
   claim is_nearest(result.ring, position)
 
-  lifted = survey.working.map(success => lesson.differences(position, success.ring).size)
+  lifted = survey.working.map(success => comparing.differences(position, success.ring).size)
   best = lifted.find_min_by(count => count) else panic("every puzzle has a valid ring")
   prove every goal: Board {
     if board.solves(goal, position) { lifted[best] <= board.pieces_lost(position, goal) }
@@ -96,10 +97,10 @@ fn nearest(survey: Survey, position: Board) -> Success {
 fn choice_of(chosen: Success, survey: Survey, position: Board) -> Choice {
   proved require survey.is_exact(position), board.is_same_puzzle(position, chosen.ring)
 
-  pieces = lesson.differences(position, position.cleared()).size
-  lifted = lesson.differences(position, chosen.ring).size
+  pieces = comparing.differences(position, position.cleared()).size
+  lifted = comparing.differences(position, chosen.ring).size
   tied = survey.working
-    .filter(other => other != chosen and lesson.differences(position, other.ring).size == lifted)
+    .filter(other => other != chosen and comparing.differences(position, other.ring).size == lifted)
     .map(other => other.fraction.numerator)
   is_only = survey.working.size == 1
   Choice { fraction: chosen.fraction, pieces, kept: pieces - lifted, tied, is_only }

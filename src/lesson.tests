@@ -2,6 +2,7 @@ import random
 import ./digits
 import ./finder { Length }
 import ./helpers { laid, puzzle, sevenths }
+import ./comparing
 
 fn last_ring(steps: [Step]) -> Text {
   last = steps.last() else panic("a lesson has steps")
@@ -52,13 +53,13 @@ test "from any position, what's taught as certain is true of every valid ring th
   expect last_ring(steps) is "142857" | "285714"
 
   rings = ["142857", "285714"].map(ring => laid(sevenths(), ring, [2, 1]))
-  is_alive = rings.any(ring => differences(position, ring).is_empty())
+  is_alive = rings.any(ring => comparing.differences(position, ring).is_empty())
   expect steps.any(step => step.point is :take_back(_)) == not is_alive
   for step in steps {
-    for ring in rings.filter(ring => differences(step.before, ring).is_empty()) {
+    for ring in rings.filter(ring => comparing.differences(step.before, ring).is_empty()) {
       expect step.point is not :broken(_) | :stuck(_)
       if step.point is :ready(_) | :forced(_) | :retry(_, _, true) {
-        expect differences(step.after, ring).is_empty()
+        expect comparing.differences(step.after, ring).is_empty()
       }
     }
   }

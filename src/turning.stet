@@ -2,6 +2,7 @@
 // clockwise, so a negative one goes the other way.
 import ./board { Board }
 import ./lesson
+import ./comparing
 
 // The shortest turn that makes the position part of one of these rings, and clockwise on a tie.
 pub fn best_turn(position: Board, rings: [Board]) -> Int? {
@@ -45,7 +46,7 @@ fn fits_when_turned(position: Board, turn: Int, rings: [Board]) -> Bool {
     board.a_part_loses_nothing(turned, ring)
   }
 
-  rings.any(ring => lesson.differences(turned, ring).is_empty())
+  rings.any(ring => comparing.differences(turned, ring).is_empty())
 }
 
 // After this turn, every tile and pointer of the position is where the valid ring `goal` has it.
