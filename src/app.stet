@@ -170,7 +170,7 @@ fn App.press_in_play(edit self, key: Key) -> Bool {
     :char('r') => @game.clear()
     :char('?' | 'h') => @mode = :reading_help
     :char('n') => @mode = :choosing(@kind, has_failed: false)
-    :char('t') => @mode = :learning(Walkthrough.new(@game.board))
+    :char('t') => @mode = :learning(Walkthrough.by_reasoning(@game.board))
     :char('/') => @mode = :learning(Walkthrough.by_division(@game.board))
     else => return false
   }

@@ -3,7 +3,7 @@ import big { Integer }
 import ./board { Board }
 import ./clues { Clue }
 import ./digits { Digit }
-import ./lesson { Step }
+import ./chain { Step }
 import ./long_division { Ratio }
 import ./numerators { Success, Survey }
 import ./objections
@@ -11,18 +11,18 @@ import ./reasoning { Move }
 import ./comparing
 
 // From `lift` on, the fraction is in lowest terms.
-pub type Point =
+pub type Stage =
   | idea
   | clue(Clue, is_first: Bool, is_last: Bool)
   | numerators(Survey)
-  | choice(Choice)
+  | selection(Selection)
   | lift(fraction: Ratio, misfits: List<Move>)
   | tile(Line)
   | pointer(fraction: Ratio, row: Size, start: Size)
 
 // Of the player's `pieces`, this fraction's ring has `kept`, and so do those of the `tied`
 // numerators.
-pub data Choice { fraction: Ratio, pieces: Size, kept: Int, tied: List<Integer>, is_only: Bool }
+pub data Selection { fraction: Ratio, pieces: Size, kept: Int, tied: List<Integer>, is_only: Bool }
 
 // One line of the division: remainder × base = digit × denominator + next.
 pub data Line { fraction: Ratio, seat: Size, remainder: Integer, digit: Digit, next: Integer }
@@ -58,7 +58,7 @@ pub fn teach(position: Board) -> List<Step> {
 
   spec listing = steps.size
   steps.push(said(:numerators(survey), position))
-  steps.push(said(:choice(choice_of(chosen, survey, position)), position))
+  steps.push(said(:selection(selection_of(chosen, survey, position)), position))
 
   fraction = chosen.fraction.in_lowest_terms()
   misfits = comparing.differences(position, chosen.ring)
@@ -94,7 +94,7 @@ fn nearest(survey: Survey, position: Board) -> Success {
   survey.working[best]
 }
 
-fn choice_of(chosen: Success, survey: Survey, position: Board) -> Choice {
+fn selection_of(chosen: Success, survey: Survey, position: Board) -> Selection {
   proved require survey.is_exact(position), board.is_same_puzzle(position, chosen.ring)
 
   pieces = comparing.differences(position, position.cleared()).size
@@ -103,7 +103,7 @@ fn choice_of(chosen: Success, survey: Survey, position: Board) -> Choice {
     .filter(other => other != chosen and comparing.differences(position, other.ring).size == lifted)
     .map(other => other.fraction.numerator)
   is_only = survey.working.size == 1
-  Choice { fraction: chosen.fraction, pieces, kept: pieces - lifted, tied, is_only }
+  Selection { fraction: chosen.fraction, pieces, kept: pieces - lifted, tied, is_only }
 }
 
 // The steps from a part of the fraction's ring to the whole of it.
@@ -150,10 +150,10 @@ fn divide_out(kept: Board, fraction: Ratio, ring: Board) -> List<Step> {
   steps
 }
 
-fn said(take point: Point, position: Board) -> Step { made(point, position, position) }
+fn said(take stage: Stage, position: Board) -> Step { made(stage, position, position) }
 
-fn made(take point: Point, before: Board, after: Board) -> Step {
-  Step { point: :by_division(point), before, after }
+fn made(take stage: Stage, before: Board, after: Board) -> Step {
+  Step { point: :by_division(stage), before, after }
 }
 
 // The ring is valid, and no valid ring lacks fewer of the player's tiles and pointers.

@@ -3,7 +3,7 @@ import big { Integer }
 import ./board { Board }
 import ./clues { Clue }
 import ./digits { Digit, glyph }
-import ./division { Choice, Line, Point }
+import ./division { Selection, Line, Stage }
 import ./long_division { Ratio }
 import ./numerators { Failure, Survey }
 import ./words { Passage }
@@ -17,12 +17,12 @@ const ordinals = [
 ]
 
 // `position` is the board before the step.
-pub fn explain(point: Point, position: Board) -> Passage {
-  match point {
+pub fn explain(stage: Stage, position: Board) -> Passage {
+  match stage {
     :idea => on_idea(position)
     :clue(clue, is_first, is_last) => on_clue(position, clue, is_first, is_last)
     :numerators(survey) => on_survey(position, survey)
-    :choice(choice) => on_choice(position, choice)
+    :selection(selection) => on_selection(position, selection)
     :lift(fraction, misfits) => Passage {
       heading: "Lift what doesn't fit",
       lines: [
@@ -125,20 +125,20 @@ fn on_failure(position: Board, failure: Failure) -> Text {
   }
 }
 
-fn on_choice(position: Board, choice: Choice) -> Passage {
-  numerator = choice.fraction.numerator
-  tied = words.listed(choice.tied.map(other => "{other}"), "and")
-  why = if choice.is_only {
+fn on_selection(position: Board, selection: Selection) -> Passage {
+  numerator = selection.fraction.numerator
+  tied = words.listed(selection.tied.map(other => "{other}"), "and")
+  why = if selection.is_only {
     "Only {numerator} works, so no other ring keeps more of your tiles and pointers."
-  } else if choice.pieces == 0 {
+  } else if selection.pieces == 0 {
     "You have no tiles or pointers to keep, so all that work tie, and the smallest is {numerator}."
   } else {
     "Of the numerators that work, {numerator} has a ring that keeps the most of your tiles and"
-      + " pointers: {choice.kept} of {choice.pieces}."
+      + " pointers: {selection.kept} of {selection.pieces}."
       + if tied.is_empty() { "" } else { " It ties with {tied}, and the smallest is taken." }
   }
 
-  (whole, reduced) = (written(choice.fraction), written(choice.fraction.in_lowest_terms()))
+  (whole, reduced) = (written(selection.fraction), written(selection.fraction.in_lowest_terms()))
   name = if whole == reduced { whole } else { "{whole} = {reduced}" }
   Passage {
     heading: "Take {name}",

@@ -4,7 +4,7 @@ import ./arithmetic { Times }
 import ./board { Board, Row }
 import ./digits { Base, Digit }
 import ./fractions { Cycle, Fraction }
-import ./lesson
+import ./chain
 import ./reasoning
 
 // The smaller bases have too few multipliers of one digit to make many puzzles.
@@ -186,6 +186,6 @@ fn fair_puzzle(draft: Draft, base: Base, length: Length) -> Board? {
 // the player is at a dead end. Each digit of the base may begin one.
 fn is_teachable(puzzle: Board) -> Bool {
   straight_chain = puzzle.size() + puzzle.rows.count(row => row.start is none) + 1
-  lesson.is_solved_within(puzzle, straight_chain + max_wasted_steps)
+  chain.is_solved_within(puzzle, straight_chain + max_wasted_steps)
     and reasoning.solutions(puzzle, max_deductions: 3 * puzzle.base * straight_chain) is not none
 }

@@ -3,7 +3,7 @@ import ./board { Board }
 import ./columns
 import ./digits { Digit, DigitSet, glyph }
 import ./division_words
-import ./lesson { Step }
+import ./chain { Step }
 import ./objections { Objection }
 import ./reasoning { Choice, Move, ReadyColumn }
 import ./words { Passage }

@@ -6,7 +6,7 @@ import ./model { Sum }
 import ./reading { blanks }
 
 fn transcript(position: Board) -> List<Text> {
-  lesson.teach(position).flat_map(step => {
+  chain.teach(position).flat_map(step => {
     passage = explain(step)
     [passage.heading] + passage.lines.map(line => "  {line}")
   })
@@ -60,7 +60,7 @@ test "every step has a true heading and true reasons, wherever the player has go
   var position = puzzle(6, "0313452421", [2, 5])
   for (seat, tile) in tiles.first_items(4) { _ = position.place(seat % 10, tile % 6) }
   _ = position.point(0, start.map(seat => Size(seat % 10)))
-  for step in lesson.teach(position) { expect_true_step(step) }
+  for step in chain.teach(position) { expect_true_step(step) }
 }
 
 test "a reason is given in full where the product's pattern doesn't show it" {
@@ -86,7 +86,7 @@ test "what's taught about every kind of dealt puzzle is true" {
   var rng = random.new(base)
   for position in [dealt.empty] + List.filled_by(8, at => dealt.position(at % 3, edit rng)) {
     // A long lesson is sampled evenly, as each step of it takes a pass over the whole ring.
-    steps = lesson.teach(position)
+    steps = chain.teach(position)
     for at, step in steps {
       if at < 4 or at >= steps.size - 4 or rng.below(steps.size) < 20 { expect_true_step(step) }
     }
@@ -104,7 +104,7 @@ test "what's taught is true whatever the deal and the position" (
   set_time_limit(120s)
   dealt = helpers.deal(base, if is_short { :short } else { :medium }, seed) else return
   var rng = random.new(seed)
-  for step in lesson.teach(dealt.position(slips, edit rng)).first_items(30) {
+  for step in chain.teach(dealt.position(slips, edit rng)).first_items(30) {
     expect_true_step(step)
   }
 }
@@ -130,7 +130,7 @@ fn advice_by_hand(position: Board, goals: [Board]) -> List<Text> {
 
 fn expect_right_advice(position: Board, goals: [Board]) {
   advice = advice_by_hand(position, goals)
-  lines = explain(lesson.teach(position)[0]).lines
+  lines = explain(chain.teach(position)[0]).lines
   expect lines[..advice.size] == advice
   expect not lines[advice.size..].any(line => line.contains("A turn"))
 }

@@ -2,7 +2,7 @@
 import ./board { Board }
 import ./clues { Clue }
 import ./division
-import ./lesson { Step }
+import ./chain { Step }
 import ./reasoning
 import ./scene { Scene }
 
@@ -11,11 +11,11 @@ pub type Walkthrough { steps: Frozen<List<Step>>, pub readonly at: Size = 0 }
   claim @at < @steps.size and @steps[@steps.size - 1].point is :solved
   claim every method { identical(@steps, old @steps) }
 
-pub fn Walkthrough.new(position: Board) -> Walkthrough {
+pub fn Walkthrough.by_reasoning(position: Board) -> Walkthrough {
   proved require board.is_solvable(position)
   claim result.is_about(position)
 
-  Walkthrough { steps: Frozen.of(lesson.teach(position)) }
+  Walkthrough { steps: Frozen.of(chain.teach(position)) }
 }
 
 pub fn Walkthrough.by_division(position: Board) -> Walkthrough {

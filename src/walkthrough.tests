@@ -4,7 +4,7 @@ test "the cursor is on whatever a step places" {
   guessed = puzzle(6, "0313452421", [2])
   chained = laid(puzzle(10, "142857", [5, 2]), "", [5])
   position = each(guessed, chained)
-  var place = each(Walkthrough.new(position), Walkthrough.by_division(position))
+  var place = each(Walkthrough.by_reasoning(position), Walkthrough.by_division(position))
   for at in 0..place.size() {
     place.go_to(at)
     shown = place.scene()
@@ -17,7 +17,7 @@ test "the cursor is on whatever a step places" {
 }
 
 test "a skip passes over a run of column work, and no more" {
-  var place = Walkthrough.new(laid(puzzle(10, "142857", [5, 2]), ".....7", [5]))
+  var place = Walkthrough.by_reasoning(laid(puzzle(10, "142857", [5, 2]), ".....7", [5]))
   expect place.step().point is :ready(_)
   place.skip()
   expect place.at == 5 and place.step().point is :forced(_)

@@ -1,4 +1,4 @@
-// A whole chain of reasoning, from the player's own position to a valid ring.
+// t's lesson: a whole chain of reasoning, from the player's own position to a valid ring.
 import ./board { Board }
 import ./division
 import ./objections { Objection }
@@ -16,7 +16,7 @@ pub type Point =
   | warn(mistakes: List<Move>)  // The player's position is a dead end, as the next steps show.
   | take_back(mistakes: List<Move>)
   | solved
-  | by_division(division.Point)  // Only the lesson in long division has these.
+  | by_division(division.Stage)  // Only the lesson in long division has these.
 
 // `supposed` has the guesses that this step depends on, outermost first. Only the first step from a
 // dead end has a `turn`, which would make all that the player has placed part of a valid ring.
