@@ -14,6 +14,11 @@ const max_gaps = 6
 pub fn explain(step: Step) -> Passage {
   var passage = on_point(step)
   if step.turn is some(turn) { passage.lines.insert(0, on_turn(turn)) }
+  if step.point is not :solved | :suppose(_) | :retry(_, _, false) and step.supposed.size > 0 {
+    guesses = step.supposed.map(move => statement(step.after, move))
+    passage.lines.push("(This supposes that {words.listed(guesses, "and")}.)")
+  }
+
   passage
 }
 
@@ -83,7 +88,7 @@ fn on_point(step: Step) -> Passage {
   }
 }
 
-pub fn statement(position: Board, move: Move) -> Text {
+fn statement(position: Board, move: Move) -> Text {
   match move {
     :tile(seat, digit) => "{words.seat(seat)} is {glyph(digit)}"
     :pointer(row, start) => "{words.product(position, row)} starts at {words.seat(start)}"

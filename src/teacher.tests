@@ -170,7 +170,10 @@ fn expect_true_step(step: Step) {
     expect said[..1] == advice_by_hand(position, goals)
   }
 
-  lines = said[Int(step.turn is not none)..]
+  reminder = reminder_of_guesses(step, heading)
+  expect said.last_items(reminder.size) == reminder
+
+  lines = said[Int(step.turn is not none)..said.size - reminder.size]
   expect not lines.is_empty()
   match step.point {
     :by_division(_) => panic("t's lesson has no division")
@@ -230,6 +233,14 @@ fn expect_true_step(step: Step) {
   }
 }
 
+// A step ends with the guesses that it rests on, unless it makes one, or they've come true.
+fn reminder_of_guesses(step: Step, heading: Str) -> List<Text> {
+  is_guess = heading.lower_ascii().contains("suppose")
+  if step.supposed.is_empty() or is_guess or step.point is :solved { return [] }
+  clauses = step.supposed.map(guess => as_clause(step.before, guess))
+  ["(This supposes that {words.listed(clauses, "and")}.)"]
+}
+
 // The tiles and pointers that `more` has, and `fewer` doesn't.
 fn missing_from(fewer: Board, more: Board) -> List<Move> {
   var moves = List<Move>()
@@ -252,7 +263,7 @@ fn placed(step: Step) -> Move {
   move
 }
 
-fn as_clause(position: Board, move: Move) -> Text {
+pub fn as_clause(position: Board, move: Move) -> Text {
   match move {
     :tile(seat, tile) => "seat {seat + 1} is {model.symbol(tile)}"
     :pointer(row, start) =>

@@ -91,15 +91,8 @@ fn show_game(played: Game) {
 }
 
 fn show_lesson(place: Walkthrough) {
-  step = place.step()
-  var passage = teacher.explain(step)
-  if step.point is not :solved | :suppose(_) | :retry(_, _, false) and step.supposed.size > 0 {
-    guesses = step.supposed.map(move => teacher.statement(step.after, move))
-    passage.lines.push("(This supposes that {words.listed(guesses, "and")}.)")
-  }
-
   show_scene(place.scene())
-  show_passage(passage, corner: "step {place.at + 1} of {place.size()}")
+  show_passage(teacher.explain(place.step()), corner: "step {place.at + 1} of {place.size()}")
   show_keys(lesson_keys)
 }
 

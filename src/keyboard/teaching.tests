@@ -34,7 +34,7 @@ test "a step that rests on several guesses names them all" {
   at = steps.find_where(
     step => step.supposed.size > 1 and step.point is not :suppose(_) | :retry(_, _, _)
   ) else panic("no step rests on several guesses")
-  guesses = steps[at].supposed.map(guess => teacher.statement(position, guess))
+  guesses = steps[at].supposed.map(guess => teacher.as_clause(position, guess))
   expect Sitting.on(position, (200, 40))
     .press("t{right.repeat(at)}")
     .contains("(This supposes that {words.listed(guesses, "and")}.)")
