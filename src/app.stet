@@ -190,7 +190,7 @@ fn App.press_in_lesson(edit self, key: Key, take place: Walkthrough) -> Bool {
     :home => place.go_to(0)
     :end => place.go_to(place.size() - 1)
     :tab => place.skip()
-    :enter => @game.adopt(place.step().after)
+    :enter => @game.adopt(place.position())
     :escape => {}
     else => return false
   }

@@ -1,6 +1,5 @@
 // t's lesson: a whole chain of reasoning, from the player's own position to a valid ring.
 import ./board { Board }
-import ./division
 import ./objections { Objection }
 import ./reasoning { Choice, Move, ReadyColumn }
 import ./turning
@@ -16,67 +15,59 @@ pub type Point =
   | warn(mistakes: List<Move>)  // The player's position is a dead end, as the next steps show.
   | take_back(mistakes: List<Move>)
   | solved
-  | by_division(division.Stage)  // Only the lesson in long division has these.
 
-// `supposed` has the guesses that this step depends on, outermost first. Only the first step from a
-// dead end has a `turn`, which would make all that the player has placed part of a valid ring.
-pub data Step {
-  point: Point,
-  before: Board,
-  after: Board,
-  supposed: List<Move> = [],
-  turn: Int? = none,
-}
+// `supposed` has the guesses that this step depends on, outermost first.
+pub data ChainStep { point: Point, before: Board, after: Board, supposed: List<Move> = [] }
 
-pub fn teach(position: Board) -> List<Step> {
+// From a dead end, a `turn` would make all that the player has placed part of a valid ring.
+pub data Chain { turn: Int?, steps: List<ChainStep> }
+
+pub fn teach(position: Board) -> Chain {
   proved require board.is_solvable(position)
   claim never panics except ["deep recursion"]
   claim terminates
-  claim every step in result {
+  claim every step in result.steps {
     is_sound(step) and board.is_same_puzzle(position, step.after)
   }
 
-  claim result.last() is some(last) and last.point is :solved and last.after.is_solved()
+  claim result.steps.last() is some(last) and last.point is :solved and last.after.is_solved()
 
   // Nothing that would work is taken back.
-  claim if not board.is_dead_end(position) { ends_in_a_goal(position, result) }
+  claim if not board.is_dead_end(position) { ends_in_a_goal(position, result.steps) }
 
-  // The first step names the best turn out of a dead end, if there is one. No other step names any.
+  // It names the best turn out of a dead end, if there is one.
   claim if board.is_dead_end(position) {
-    turning.is_best(result[0].turn, position)
+    turning.is_best(result.turn, position)
   } else {
-    result[0].turn is none
+    result.turn is none
   }
 
-  claim every step in result[1..] { step.turn is none }
-
-  var steps = List<Step>()
-  if follow(position, [], none, edit steps) { return steps }
+  var steps = List<ChainStep>()
+  if follow(position, [], none, edit steps) { return Chain { turn: none, steps } }
 
   rings = reasoning.solutions(position.cleared()) else panic("the search has no limit")
   mistakes = fewest_mistakes(position, rings)
   mended = comparing.without(position, mistakes)
   if steps.size > 1 {
-    steps.insert(0, Step { point: :warn(mistakes), before: position, after: position })
+    steps.insert(0, ChainStep { point: :warn(mistakes), before: position, after: position })
   }
 
-  steps.push(Step { point: :take_back(mistakes), before: position, after: mended })
+  steps.push(ChainStep { point: :take_back(mistakes), before: position, after: mended })
   if not follow(mended, [], none, edit steps) { panic("what's left is part of a valid ring") }
 
-  steps[0].turn = turning.best_turn(position, rings)
-  steps
+  Chain { turn: turning.best_turn(position, rings), steps }
 }
 
 // Whether the lesson from this position reaches a valid ring in so many steps.
 pub fn is_solved_within(position: Board, max_steps: Int) -> Bool {
   claim if result { board.is_solvable(position) }
 
-  var steps = List<Step>()
+  var steps = List<ChainStep>()
   follow(position, [], max_steps, edit steps)
 }
 
 // Adds the steps that lead on from `start`, and returns whether they reach a valid ring.
-fn follow(start: Board, supposed: [Move], max_steps: Int?, edit steps: List<Step>) -> Bool {
+fn follow(start: Board, supposed: [Move], max_steps: Int?, edit steps: List<ChainStep>) -> Bool {
   claim never panics except ["deep recursion"]
   claim terminates
   decreases (reasoning.gaps(start), 1)
@@ -107,7 +98,7 @@ fn follow(start: Board, supposed: [Move], max_steps: Int?, edit steps: List<Step
 
     before = copy current
     if point.move() is some(move) { current = reasoning.after(current, move) }
-    steps.push(Step { point, before, after: current, supposed })
+    steps.push(ChainStep { point, before, after: current, supposed })
     if point.move() is none { return point is :solved }
   }
 }
@@ -117,7 +108,7 @@ fn try_each(
   choice: Choice,
   supposed: [Move],
   max_steps: Int?,
-  edit steps: List<Step>,
+  edit steps: List<ChainStep>,
 ) -> Bool {
   proved require reasoning.is_fair(fork, choice)
   claim never panics except ["deep recursion"]
@@ -145,7 +136,7 @@ fn try_each(
     }
 
     after = reasoning.after(copy fork, move)
-    steps.push(Step { point, before: fork, after, supposed: guesses })
+    steps.push(ChainStep { point, before: fork, after, supposed: guesses })
     if follow(after, guesses, max_steps, edit steps) { return true }
   }
 
@@ -158,9 +149,7 @@ pub fn Point.move(self) -> Move? {
     :ready(ready) => Move.tile(ready.seat, ready.digit)
     :forced(choice) | :suppose(choice) => choice.open.first()
     :retry(_, next, _) => next
-    :by_division(:tile(line)) => Move.tile(line.seat, line.digit)
-    :by_division(:pointer(_, row, start)) => Move.pointer(row, start)
-    :broken(_) | :stuck(_) | :warn(_) | :take_back(_) | :solved | :by_division(_) => none
+    :broken(_) | :stuck(_) | :warn(_) | :take_back(_) | :solved => none
   }
 }
 
@@ -179,7 +168,7 @@ fn fewest_mistakes(position: Board, rings: [Board]) -> List<Move> {
 }
 
 // What the step says is true of every valid ring that its position can become.
-pub spec fn is_sound(step: Step) -> Bool {
+pub spec fn is_sound(step: ChainStep) -> Bool {
   if step.point.move() is some(move) and not reasoning.has(step.after, move) { return false }
   match step.point {
     :ready(_) => loses_no_goal(step)
@@ -190,22 +179,19 @@ pub spec fn is_sound(step: Step) -> Bool {
     :broken(_) | :stuck(_) | :warn(_) => board.is_dead_end(step.before)
     :take_back(_) => board.is_dead_end(step.before) and not board.is_dead_end(step.after)
     :solved => board.is_valid(step.after)
-    :by_division(_) => false
   }
 }
 
-spec fn loses_no_goal(step: Step) -> Bool {
+spec fn loses_no_goal(step: ChainStep) -> Bool {
   every goal: Board {
     if board.leads_to(step.before, goal) { board.leads_to(step.after, goal) }
   }
 }
 
-spec fn are_sound(steps: [Step], puzzle: Board) -> Bool {
-  every step in steps {
-    is_sound(step) and board.is_same_puzzle(puzzle, step.after) and step.turn is none
-  }
+spec fn are_sound(steps: [ChainStep], puzzle: Board) -> Bool {
+  every step in steps { is_sound(step) and board.is_same_puzzle(puzzle, step.after) }
 }
 
-pub spec fn ends_in_a_goal(position: Board, steps: [Step]) -> Bool {
+pub spec fn ends_in_a_goal(position: Board, steps: [ChainStep]) -> Bool {
   steps.last() is some(last) and last.point is :solved and board.leads_to(position, last.after)
 }

@@ -4,38 +4,38 @@ import ./finder { Length }
 import ./helpers { laid, puzzle, sevenths }
 import ./comparing
 
-fn last_ring(steps: [Step]) -> Text {
+fn last_ring(steps: [ChainStep]) -> Text {
   last = steps.last() else panic("a lesson has steps")
   expect last.point is :solved and last.after.is_solved()
   digits.spell(last.after.ring() else panic("it's solved"))
 }
 
 test "the classic ring takes no guesses" {
-  steps = teach(puzzle(10, "142857", [3, 4, 5, 6]))
+  steps = teach(puzzle(10, "142857", [3, 4, 5, 6])).steps
   expect last_ring(steps) == "142857" and steps.all(step => step.supposed.is_empty())
   expect steps.size == 6 + 4 + 1
 }
 
 test "a lesson carries on from what the player has placed" {
-  expect last_ring(teach(laid(sevenths(), "1....."))) == "142857"
-  expect last_ring(teach(laid(sevenths(), "2....."))) == "285714"
+  expect last_ring(teach(laid(sevenths(), "1.....")).steps) == "142857"
+  expect last_ring(teach(laid(sevenths(), "2.....")).steps) == "285714"
 }
 
 test "a guess that fails is taken back" {
-  steps = teach(puzzle(10, "076923", [3]))
+  steps = teach(puzzle(10, "076923", [3])).steps
   retry = steps.first_where(step => step.point is :retry(_, _, _)) else panic("no guess failed")
   expect steps.any(step => step.point is :suppose(_) and step.before == retry.before)
 }
 
 test "from a dead end, only what differs from the nearest ring is taken back" {
-  steps = teach(laid(sevenths(), "2857.1", [2, 3]))
+  steps = teach(laid(sevenths(), "2857.1", [2, 3])).steps
   expect steps[0].point is :broken(_)
   expect steps[1].point == :take_back([Move.tile(5, 1), Move.pointer(1, 3)])
   expect last_ring(steps) == "285714"
 }
 
 test "a dead end that isn't obvious is announced before it's reasoned about" {
-  expect teach(laid(sevenths(), "..4...")).first()?.point == :warn([Move.tile(2, 4)])
+  expect teach(laid(sevenths(), "..4...")).steps.first()?.point == :warn([Move.tile(2, 4)])
 }
 
 type Seat = Int where 0 <= it < 6
@@ -49,7 +49,7 @@ test "from any position, what's taught as certain is true of every valid ring th
   _ = position.point(0, starts.0)
   _ = position.point(1, starts.1)
 
-  steps = teach(position)
+  steps = teach(position).steps
   expect last_ring(steps) is "142857" | "285714"
 
   rings = ["142857", "285714"].map(ring => laid(sevenths(), ring, [2, 1]))
@@ -87,7 +87,7 @@ test "on every kind of dealt puzzle, a lesson is one unbroken chain that takes b
   var rng = random.new(base)
   for slips in [0, 0, 1, 1, 2, 5] {
     position = dealt.position(slips, edit rng)
-    steps = teach(position)
+    steps = teach(position).steps
     nearest = dealt.goals.map(goal => distance(position, goal)).min() else panic("it has a goal")
     expect steps.count(step => step.point is :take_back(_)) == min(nearest, 1)
 
@@ -119,7 +119,7 @@ test "on every kind of dealt puzzle, a lesson is one unbroken chain that takes b
 test "a step lists every guess that it rests on" {
   empty = puzzle(6, "0313452421", [each(2, 3, 5)])
   goals = reasoning.solutions(empty) else panic("there's no limit")
-  steps = teach(empty)
+  steps = teach(empty).steps
   expect steps.any(step => step.supposed.size > 1)
   for step in steps {
     var guessed = empty
@@ -132,6 +132,6 @@ test "a step lists every guess that it rests on" {
 test "a limit on a lesson's steps lets through just the lessons that fit" {
   base = each(6..=16)
   dealt = helpers.deal(base, each(Length.short, Length.medium, Length.long), seed: base) else return
-  size = teach(dealt.empty).size
+  size = teach(dealt.empty).steps.size
   expect is_solved_within(dealt.empty, size) and not is_solved_within(dealt.empty, size - 1)
 }

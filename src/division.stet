@@ -3,7 +3,6 @@ import big { Integer }
 import ./board { Board }
 import ./clues { Clue }
 import ./digits { Digit }
-import ./chain { Step }
 import ./long_division { Ratio }
 import ./numerators { Success, Survey }
 import ./objections
@@ -19,6 +18,9 @@ pub type Stage =
   | lift(fraction: Ratio, misfits: List<Move>)
   | tile(Line)
   | pointer(fraction: Ratio, row: Size, start: Size)
+  | solved
+
+pub data DivisionStep { stage: Stage, before: Board, after: Board }
 
 // Of the player's `pieces`, this fraction's ring has `kept`, and so do those of the `tied`
 // numerators.
@@ -27,21 +29,21 @@ pub data Selection { fraction: Ratio, pieces: Size, kept: Int, tied: List<Intege
 // One line of the division: remainder × base = digit × denominator + next.
 pub data Line { fraction: Ratio, seat: Size, remainder: Integer, digit: Digit, next: Integer }
 
-pub fn teach(position: Board) -> List<Step> {
+pub fn teach(position: Board) -> List<DivisionStep> {
   proved require board.is_solvable(position)
   claim never panics except ["deep recursion"]
   claim terminates
   claim every step in result { board.is_same_puzzle(position, step.after) }
 
   // The numerators that are said to work give every valid ring, and no other.
-  claim any step in result { step.point is :by_division(:numerators(_)) }
+  claim any step in result { step.stage is :numerators(_) }
   claim every step in result {
-    if step.point is :by_division(:numerators(survey)) { survey.is_exact(position) }
+    if step.stage is :numerators(survey) { survey.is_exact(position) }
   }
 
   // It ends in a valid ring that no other is nearer than, and never lifts a piece of that ring.
   claim result.last() is some(last)
-    and last.point is :solved
+    and last.stage is :solved
     and is_nearest(last.after, position)
     and every step in result { board.spares(step.after, position, last.after) }
 
@@ -49,7 +51,7 @@ pub fn teach(position: Board) -> List<Step> {
   survey = numerators.survey(position, found[found.size - 1].divisor)
   chosen = nearest(survey, position)
 
-  var steps: List<Step> = [said(:idea, position)]
+  var steps: List<DivisionStep> = [said(:idea, position)]
   for at, clue in found {
     invariant every step in steps { is_true(step, position, chosen.ring) }
 
@@ -70,7 +72,7 @@ pub fn teach(position: Board) -> List<Step> {
   prove every step in steps { is_true(step, position, chosen.ring) }
   steps.append(divide_out(current, fraction, chosen.ring))
   prove every step in steps { is_true(step, position, chosen.ring) }
-  prove steps[listing].point is :by_division(:numerators(_))
+  prove steps[listing].stage is :numerators(_)
   steps
 }
 
@@ -107,11 +109,11 @@ fn selection_of(chosen: Success, survey: Survey, position: Board) -> Selection {
 }
 
 // The steps from a part of the fraction's ring to the whole of it.
-fn divide_out(kept: Board, fraction: Ratio, ring: Board) -> List<Step> {
+fn divide_out(kept: Board, fraction: Ratio, ring: Board) -> List<DivisionStep> {
   proved require board.leads_to(kept, ring), fraction.repeats(ring.base, board.ring_of(ring))
   claim never panics except ["deep recursion"]
   claim every step in result { adds_to(step, kept) }
-  claim result.last() is some(last) and last.point is :solved and last.after == ring
+  claim result.last() is some(last) and last.stage is :solved and last.after == ring
 
   working = fraction.divide(ring.base, ring.size())
   proof long_division.a_division_follows_the_ring(
@@ -122,7 +124,7 @@ fn divide_out(kept: Board, fraction: Ratio, ring: Board) -> List<Step> {
     ring.size(),
   )
 
-  var steps = List<Step>(), current = kept
+  var steps = List<DivisionStep>(), current = kept
   for seat, digit in working.digits {
     invariant board.is_part_of(kept, current) and board.is_part_of(current, ring)
     invariant every done in 0..seat { current.seats[done] is not none }
@@ -146,14 +148,14 @@ fn divide_out(kept: Board, fraction: Ratio, ring: Board) -> List<Step> {
     steps.push(made(:pointer(fraction, at, start), before, current))
   }
 
-  steps.push(Step { point: :solved, before: current, after: current })
+  steps.push(said(:solved, current))
   steps
 }
 
-fn said(take stage: Stage, position: Board) -> Step { made(stage, position, position) }
+fn said(take stage: Stage, position: Board) -> DivisionStep { made(stage, position, position) }
 
-fn made(take stage: Stage, before: Board, after: Board) -> Step {
-  Step { point: :by_division(stage), before, after }
+fn made(take stage: Stage, before: Board, after: Board) -> DivisionStep {
+  DivisionStep { stage, before, after }
 }
 
 // The ring is valid, and no valid ring lacks fewer of the player's tiles and pointers.
@@ -165,11 +167,11 @@ pub spec fn is_nearest(ring: Board, position: Board) -> Bool {
   }
 }
 
-spec fn is_true(step: Step, position: Board, ring: Board) -> Bool {
+spec fn is_true(step: DivisionStep, position: Board, ring: Board) -> Bool {
   board.spares(step.after, position, ring)
-    and if step.point is :by_division(:numerators(survey)) { survey.is_exact(position) }
+    and if step.stage is :numerators(survey) { survey.is_exact(position) }
 }
 
-spec fn adds_to(step: Step, kept: Board) -> Bool {
-  board.is_part_of(kept, step.after) and step.point is not :by_division(:numerators(_))
+spec fn adds_to(step: DivisionStep, kept: Board) -> Bool {
+  board.is_part_of(kept, step.after) and step.stage is not :numerators(_)
 }

@@ -1,16 +1,16 @@
 import random
 import ./division_model
+import ./division_words
 import ./finder { Length, PlayableBase }
 import ./helpers { first_puzzle, laid, puzzle }
-import ./teacher
 
 fn headings(position: Board) -> List<Text> {
-  teach(position).map(step => teacher.explain(step).heading)
+  teach(position).map(step => division_words.explain(step).heading)
 }
 
 // What the step with this number says under its heading.
 fn said_at(position: Board, number: Size) -> Text {
-  teacher.explain(teach(position)[number - 1]).lines.join(" ")
+  division_words.explain(teach(position)[number - 1]).lines.join(" ")
 }
 
 test "the lesson goes from the idea to a solved ring" {
@@ -78,8 +78,8 @@ test "on every kind of dealt puzzle, the lesson is one chain to a valid ring, an
     var current = position, total = 0
     for step in teach(position) {
       expect step.before == current
-      expect lifted(step.after, current) <= Int(step.point.move() is not none)
-      expect (lifted(current, step.after) > 0) == (step.point is :by_division(:lift(_, _)))
+      expect lifted(step.after, current) <= Int(step.stage is :tile(_) | :pointer(_, _, _))
+      expect (lifted(current, step.after) > 0) == (step.stage is :lift(_, _))
       total += lifted(current, step.after)
       current = step.after
     }
@@ -93,7 +93,7 @@ fn expect_said_as_in_the_model(position: Board) {
   (steps, expected) = (teach(position), division_model.lesson(position))
   expect steps.size == expected.size
   for at, step in steps {
-    passage = teacher.explain(step)
+    passage = division_words.explain(step)
     expect passage.heading == expected[at][0]
 
     text = "{passage.lines.join("\n")}\n"

@@ -3,7 +3,7 @@ import big { Integer }
 import ./board { Board }
 import ./clues { Clue }
 import ./digits { Digit, glyph }
-import ./division { Selection, Line, Stage }
+import ./division { DivisionStep, Line, Selection }
 import ./long_division { Ratio }
 import ./numerators { Failure, Survey }
 import ./words { Passage }
@@ -16,9 +16,9 @@ const ordinals = [
   "a tenth", "an eleventh",
 ]
 
-// `position` is the board before the step.
-pub fn explain(stage: Stage, position: Board) -> Passage {
-  match stage {
+pub fn explain(step: DivisionStep) -> Passage {
+  position = step.before
+  match step.stage {
     :idea => on_idea(position)
     :clue(clue, is_first, is_last) => on_clue(position, clue, is_first, is_last)
     :numerators(survey) => on_survey(position, survey)
@@ -33,6 +33,7 @@ pub fn explain(stage: Stage, position: Board) -> Passage {
     }
     :tile(line) => on_line(position, line)
     :pointer(fraction, row, start) => on_pointer(position, fraction, row, start)
+    :solved => words.conclusion(position)
   }
 }
 

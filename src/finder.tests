@@ -13,7 +13,7 @@ test "every kind of ring that's listed is found, and its lesson ends in a valid 
   expect puzzle.base == base and length.min_seats <= puzzle.size() <= length.max_seats
   expect puzzle.seats.all(seat => seat is none) and 2 <= puzzle.rows.size <= 4
   expect puzzle.rows.count(row => row.start is not none) <= 1
-  expect chain.teach(puzzle).last() is some(step) and step.after.is_solved()
+  expect chain.teach(puzzle).steps.last() is some(step) and step.after.is_solved()
 }
 
 test "tiles aren't dealt again while there are new ones" {
@@ -117,7 +117,7 @@ fn expect_fair(found: Board?, base: PlayableBase, length: Length) {
   }
 
   // A step is wasted unless what it places is still there at the end, or it's the last.
-  steps = chain.teach(puzzle)
+  steps = chain.teach(puzzle).steps
   expect steps.size - (puzzle.size() + puzzle.rows.size - clues.size + 1) <= 12
   expect helpers.multiplies_out(steps[steps.size - 1].after)
 }

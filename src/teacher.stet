@@ -1,9 +1,8 @@
-// Puts the steps of a lesson into words. The heading is the conclusion, and the lines are why.
+// Puts the steps of t's lesson into words. The heading is the conclusion, and the lines are why.
 import ./board { Board }
 import ./columns
 import ./digits { Digit, DigitSet, glyph }
-import ./division_words
-import ./chain { Step }
+import ./chain { Chain, ChainStep }
 import ./objections { Objection }
 import ./reasoning { Choice, Move, ReadyColumn }
 import ./words { Passage }
@@ -11,9 +10,10 @@ import ./words { Passage }
 // A longer run of unknown digits in a product is written as an ellipsis.
 const max_gaps = 6
 
-pub fn explain(step: Step) -> Passage {
+pub fn explain(lesson: Chain, at: Size) -> Passage {
+  step = lesson.steps[at]
   var passage = on_point(step)
-  if step.turn is some(turn) { passage.lines.insert(0, on_turn(turn)) }
+  if at == 0 and lesson.turn is some(turn) { passage.lines.insert(0, on_turn(turn)) }
   if step.point is not :solved | :suppose(_) | :retry(_, _, false) and step.supposed.size > 0 {
     guesses = step.supposed.map(move => statement(step.after, move))
     passage.lines.push("(This supposes that {words.listed(guesses, "and")}.)")
@@ -28,7 +28,7 @@ fn on_turn(turn: Int) -> Text {
   "A turn would keep every piece: go back and press {key} {times}."
 }
 
-fn on_point(step: Step) -> Passage {
+fn on_point(step: ChainStep) -> Passage {
   position = step.before
   match step.point {
     :ready(ready) => Passage {
@@ -77,14 +77,7 @@ fn on_point(step: Step) -> Passage {
       heading: "Take back what can't stay",
       lines: ["Lift {words.pieces(position, mistakes)}. What's left is part of a valid ring."],
     }
-    :solved => Passage {
-      heading: "Every column works",
-      lines: [
-        "N = {words.with_gaps(position.seats)}, and each product can be read from its pointer.",
-      ],
-      tone: :good,
-    }
-    :by_division(point) => division_words.explain(point, position)
+    :solved => words.conclusion(position)
   }
 }
 

@@ -6,8 +6,9 @@ import ./model { Sum }
 import ./reading { blanks }
 
 fn transcript(position: Board) -> List<Text> {
-  chain.teach(position).flat_map(step => {
-    passage = explain(step)
+  lesson = chain.teach(position)
+  model.range(0, lesson.steps.size).flat_map(at => {
+    passage = explain(lesson, at)
     [passage.heading] + passage.lines.map(line => "  {line}")
   })
 }
@@ -60,7 +61,8 @@ test "every step has a true heading and true reasons, wherever the player has go
   var position = puzzle(6, "0313452421", [2, 5])
   for (seat, tile) in tiles.first_items(4) { _ = position.place(seat % 10, tile % 6) }
   _ = position.point(0, start.map(seat => Size(seat % 10)))
-  for step in chain.teach(position) { expect_true_step(step) }
+  lesson = chain.teach(position)
+  for at in 0..lesson.steps.size { expect_true_step(lesson, at) }
 }
 
 test "a reason is given in full where the product's pattern doesn't show it" {
@@ -86,9 +88,10 @@ test "what's taught about every kind of dealt puzzle is true" {
   var rng = random.new(base)
   for position in [dealt.empty] + List.filled_by(8, at => dealt.position(at % 3, edit rng)) {
     // A long lesson is sampled evenly, as each step of it takes a pass over the whole ring.
-    steps = chain.teach(position)
-    for at, step in steps {
-      if at < 4 or at >= steps.size - 4 or rng.below(steps.size) < 20 { expect_true_step(step) }
+    lesson = chain.teach(position)
+    size = lesson.steps.size
+    for at in 0..size {
+      if at < 4 or at >= size - 4 or rng.below(size) < 20 { expect_true_step(lesson, at) }
     }
   }
 }
@@ -104,9 +107,8 @@ test "what's taught is true whatever the deal and the position" (
   set_time_limit(120s)
   dealt = helpers.deal(base, if is_short { :short } else { :medium }, seed) else return
   var rng = random.new(seed)
-  for step in chain.teach(dealt.position(slips, edit rng)).first_items(30) {
-    expect_true_step(step)
-  }
+  lesson = chain.teach(dealt.position(slips, edit rng))
+  for at in 0..min(lesson.steps.size, 30) { expect_true_step(lesson, at) }
 }
 
 // Presses > on one copy of the position and < on another, until all of one is part of a valid ring.
@@ -130,7 +132,7 @@ fn advice_by_hand(position: Board, goals: [Board]) -> List<Text> {
 
 fn expect_right_advice(position: Board, goals: [Board]) {
   advice = advice_by_hand(position, goals)
-  lines = explain(chain.teach(position)[0]).lines
+  lines = explain(chain.teach(position), 0).lines
   expect lines[..advice.size] == advice
   expect not lines[advice.size..].any(line => line.contains("A turn"))
 }
@@ -162,10 +164,12 @@ test "the right turn is named for any part of a short ring, however far it's tur
 }
 
 // Reads each sentence back, and checks it against the model. A sentence of a new form fails.
-fn expect_true_step(step: Step) {
-  Passage { heading, lines: said, .. } = explain(step)
+fn expect_true_step(lesson: Chain, at: Size) {
+  Passage { heading, lines: said, .. } = explain(lesson, at)
+  step = lesson.steps[at]
   position = step.before
-  if step.turn is not none {
+  has_turn = at == 0 and lesson.turn is not none
+  if has_turn {
     goals = reasoning.solutions(position.cleared()) else panic("there's no limit")
     expect said[..1] == advice_by_hand(position, goals)
   }
@@ -173,10 +177,9 @@ fn expect_true_step(step: Step) {
   reminder = reminder_of_guesses(step, heading)
   expect said.last_items(reminder.size) == reminder
 
-  lines = said[Int(step.turn is not none)..said.size - reminder.size]
+  lines = said[Int(has_turn)..said.size - reminder.size]
   expect not lines.is_empty()
   match step.point {
-    :by_division(_) => panic("t's lesson has no division")
     :ready(_) => {
       expect heading == as_heading(position, placed(step)) and lines.size == 1
       expect_true_column(lines[0], position, placed(step))
@@ -234,7 +237,7 @@ fn expect_true_step(step: Step) {
 }
 
 // A step ends with the guesses that it rests on, unless it makes one, or they've come true.
-fn reminder_of_guesses(step: Step, heading: Str) -> List<Text> {
+fn reminder_of_guesses(step: ChainStep, heading: Str) -> List<Text> {
   is_guess = heading.lower_ascii().contains("suppose")
   if step.supposed.is_empty() or is_guess or step.point is :solved { return [] }
   clauses = step.supposed.map(guess => as_clause(step.before, guess))
@@ -258,7 +261,7 @@ fn missing_from(fewer: Board, more: Board) -> List<Move> {
 }
 
 // What the player sees the step put on the board.
-fn placed(step: Step) -> Move {
+fn placed(step: ChainStep) -> Move {
   [move] = missing_from(step.before, step.after) else panic("a step places one thing")
   move
 }

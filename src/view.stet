@@ -11,7 +11,6 @@ import ./menu { Menu }
 import ./ring_view
 import ./scene { Scene }
 import ./sums_view
-import ./teacher
 import ./walkthrough { Walkthrough }
 import ./words { Passage, Tone }
 
@@ -92,7 +91,7 @@ fn show_game(played: Game) {
 
 fn show_lesson(place: Walkthrough) {
   show_scene(place.scene())
-  show_passage(teacher.explain(place.step()), corner: "step {place.at + 1} of {place.size()}")
+  show_passage(place.passage(), corner: "step {place.at + 1} of {place.size()}")
   show_keys(lesson_keys)
 }
 

@@ -1,4 +1,4 @@
-// Phrases that the commentary and the teacher share. Seats are counted from 1 and in decimal, and
+// Phrases that the commentary and the lessons share. Seats are counted from 1 and in decimal, and
 // all arithmetic is written in the puzzle's base.
 import ./arithmetic { Times }
 import ./board { Board }
@@ -60,6 +60,15 @@ pub fn column_sum(times: Times, top: Digit, carry: Carry) -> Text {
 
 pub fn with_gaps(places: [Digit?]) -> Text {
   places.map(place => if place is some(digit) { glyph(digit) } else { "·" }).join("")
+}
+
+// The last step of either lesson.
+pub fn conclusion(solved: Board) -> Passage {
+  Passage {
+    heading: "Every column works",
+    lines: ["N = {with_gaps(solved.seats)}, and each product can be read from its pointer."],
+    tone: :good,
+  }
 }
 
 expect carry_range(Carry { low: 10, high: 11 }) == "A or B"

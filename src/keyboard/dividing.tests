@@ -1,8 +1,9 @@
 // The lesson in long division, which / opens.
 import random
+import ../division
+import ../division_words
 import ../finder { Length }
 import ../helpers
-import ../teacher
 import ./codes { backspace, down, end, enter, escape, right, tab }
 import ./sittings { Sitting, expect_says, quit_question, words_on }
 
@@ -138,18 +139,20 @@ test "on every kind of puzzle, each step of / is drawn truly, and only long list
   base = each(6..=16)
   dealt = helpers.deal(base, each(Length.all), seed: 600 + base) else return
   var rng = random.new(base)
-  var sitting = Sitting.on(dealt.position(2, edit rng))
+  position = dealt.position(2, edit rng)
+  steps = division.teach(position)
+  var sitting = Sitting.on(position)
   var shown = words_on(sitting.press("/"))
   loop {
     sitting.expect_drawn_truly()
 
-    place = sitting.place_in_lesson()
-    passage = teacher.explain(place.step())
+    at = sitting.place_in_lesson().at
+    passage = division_words.explain(steps[at])
     expect shown.contains(" {passage.heading} ")
-    if place.step().point is :solved { return }
+    if steps[at].stage is :solved { return }
 
-    is_list = place.step().point is :by_division(:numerators(_) | :lift(_, _))
+    is_list = steps[at].stage is :numerators(_) | :lift(_, _)
     expect is_list or shown.ends_with(passage.lines.join(" "))
-    shown = words_on(sitting.press(if place.at < 24 { right } else { tab }))
+    shown = words_on(sitting.press(if at < 24 { right } else { tab }))
   }
 }

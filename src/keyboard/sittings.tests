@@ -94,7 +94,7 @@ pub fn Sitting.expect_drawn_truly(edit self) {
   match @state.mode {
     :playing => screen.expect_shows(frame, @state.game.board, @state.game.cursor, @state.game.row)
     :learning(place) =>
-      screen.expect_shows(frame, place.step().after, place.scene().seat, place.scene().row)
+      screen.expect_shows(frame, place.position(), place.scene().seat, place.scene().row)
     :choosing(_, _) | :reading_help => {}
   }
 }
@@ -119,7 +119,7 @@ pub fn Sitting.step(edit self, number: Size) -> Text {
 // Goes to the end of the lesson, and returns its ring and the seats of its pointers.
 pub fn Sitting.ending(edit self) -> (Text, List<Int>) {
   expect @press(end).contains("Every column works")
-  last = @place_in_lesson().step().after
+  last = @place_in_lesson().position()
   (reading.spelled(last), last.rows.map(row => (row.start else panic("it's placed")) + 1))
 }
 

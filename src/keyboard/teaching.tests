@@ -30,7 +30,7 @@ test "a step that rests on a guess says so" {
 
 test "a step that rests on several guesses names them all" {
   position = puzzle(6, "0313452421", [2])
-  steps = chain.teach(position)
+  steps = chain.teach(position).steps
   at = steps.find_where(
     step => step.supposed.size > 1 and step.point is not :suppose(_) | :retry(_, _, _)
   ) else panic("no step rests on several guesses")
