@@ -3,7 +3,7 @@ import extra/tui { Event, Key }
 import ./board { Board }
 import ./digits { Digit }
 import ./finder { Finder }
-import ./game { Game, Refusal }
+import ./game { Game, Message }
 import ./menu { Menu }
 import ./walkthrough { Walkthrough }
 
@@ -52,7 +52,7 @@ spec fn is_asking(asking: App, departure: Departure, over: App) -> Bool {
 }
 
 // This event can bring up this message.
-spec fn can_cause(event: Event, message: Refusal) -> Bool {
+spec fn can_cause(event: Event, message: Message) -> Bool {
   :key(:char(letter), :plain) = event else return event is :paste(_) and message is :pasted
   match message {
     :not_in_base(digit) | :no_such_tile(digit) | :all_placed(digit) =>
@@ -87,7 +87,7 @@ pub fn App.handle(edit self, event: Event, has_room: Bool) -> Bool {
   }
 
   // After a key, the only message is one about that key.
-  claim if has_room and asked is none and event is :key(_, _) and @game.refusal is some(message) {
+  claim if has_room and asked is none and event is :key(_, _) and @game.message is some(message) {
     can_cause(event, message)
   }
 
@@ -96,27 +96,30 @@ pub fn App.handle(edit self, event: Event, has_room: Bool) -> Bool {
     @game.board == old @game.board and @questions == old @questions
   }
 
-  if event is :paste(_) and has_room and @mode is :playing and @questions.is_empty() {
-    @game.refusal = :pasted
-    return true
+  match event {
+    :paste(_) => @refuse_paste(has_room)
+    :key(_, _) if @question(has_room) is some(departure) => @answer(departure, event)
+    :key(_, _) if has_room or acts_in_a_small_window(event) => @press(event)
+    else => false
   }
-
-  if event is not :key(_, _) { return false }
-  key = plain_key(event)
-  if @question(has_room) is some(departure) {
-    _ = @questions.pop()
-    if key is some(:char('y')) { @leave(departure) }
-
-    // These still interrupt, suspend and redraw. No other key may go on to scroll the words.
-    return event is not :key(:char('c' | 'z' | 'l'), :ctrl)
-  }
-
-  if not has_room and key is not some(:char('q')) { return false }
-
-  // A message goes even at a key with a modifier, which `press` never sees.
-  @game.refusal = none
-  key is some(pressed) and @press(pressed)
 }
+
+// Only the screen of play shows a message, so anywhere else a paste is ignored.
+fn App.refuse_paste(edit self, has_room: Bool) -> Bool {
+  is_in_play = has_room and @mode is :playing and @questions.is_empty()
+  if is_in_play { @game.refuse_paste() }
+  is_in_play
+}
+
+fn App.answer(edit self, departure: Departure, event: Event) -> Bool {
+  _ = @questions.pop()
+  if plain_key(event) is some(:char('y')) { @leave(departure) }
+
+  // These still interrupt, suspend and redraw. No other key may go on to scroll the words.
+  event is not :key(:char('c' | 'z' | 'l'), :ctrl)
+}
+
+fn acts_in_a_small_window(event: Event) -> Bool { plain_key(event) is some(:char('q')) }
 
 // The key as the game knows it: in lower case, and with no modifier held.
 fn plain_key(event: Event) -> Key? {
@@ -131,7 +134,9 @@ fn plain_key(event: Event) -> Key? {
 }
 
 // Presses a key on a screen that has no question. Returns false if the key means nothing here.
-pub fn App.press(edit self, key: Key) -> Bool {
+fn App.press(edit self, event: Event) -> Bool {
+  @game.clear_message()  // Even a key with a modifier does this much.
+  key = plain_key(event) else return false
   if key is :char('q') {
     @ask_or_leave(:quit)
     return true

@@ -3,14 +3,14 @@ import ./board { Board }
 import ./columns { Column }
 import ./digits { glyph }
 import ./fractions
-import ./game { Game, Refusal }
+import ./game { Game, Message }
 import ./ring_view
 import ./words { Passage }
 
 pub fn on_game(played: Game) -> Passage {
   position = played.board
-  if played.refusal is some(refusal) {
-    return Passage { heading: on_refusal(refusal, played), lines: [], tone: :doubtful }
+  if played.message is some(message) {
+    return Passage { heading: on_message(message, played), lines: [], tone: :doubtful }
   }
 
   if position.is_solved() { return on_solution(position) }
@@ -24,9 +24,9 @@ pub fn on_game(played: Game) -> Passage {
   passage
 }
 
-fn on_refusal(refusal: Refusal, played: Game) -> Text {
+fn on_message(message: Message, played: Game) -> Text {
   position = played.board
-  match refusal {
+  match message {
     :not_in_base(digit) => "{glyph(digit)} isn't a digit in base {position.base}"
     :no_such_tile(digit) => "This puzzle has no {glyph(digit)} tile"
     :all_placed(digit) => "Every {glyph(digit)} is on the ring. Backspace lifts a tile"

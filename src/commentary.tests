@@ -61,7 +61,7 @@ test "a refused tile is refused for the reason given" {
   heading = on_game(played).heading
   name = model.symbol(typed)
   match typed {
-    1 | 7 => expect played.refusal is none
+    1 | 7 => expect played.message is none
     11 => expect heading == "Every B is on the ring. Backspace lifts a tile"
     12..=15 => expect heading == "{name} isn't a digit in base 12"
     else => expect heading == "This puzzle has no {name} tile"

@@ -2,7 +2,8 @@
 import ./board { Board }
 import ./digits { Digit }
 
-pub type Refusal =
+// Why a key or a paste did nothing, or why `w` left a digit unwritten.
+pub type Message =
   | not_in_base(Digit)
   | no_such_tile(Digit)
   | all_placed(Digit)
@@ -18,13 +19,13 @@ pub table Direction | step: Int {
 }
 
 // After a tile is placed, the cursor carries on in `direction`, the way it was last moved. So N can
-// be typed from the left, or worked out from the units. `refusal` says why the last action did
-// nothing, or left a digit unwritten.
+// be typed from the left, or worked out from the units. `message` stays until it's cleared, which
+// the app does at the next key.
 pub type Game {
   pub readonly board: Board,
   pub readonly cursor: Size = 0,
   pub readonly row: Size = 0,
-  pub refusal: Refusal? = none,
+  pub readonly message: Message? = none,
   direction: Direction = :clockwise,
   past: List<Frozen<Board>> = [],
 }
@@ -34,6 +35,9 @@ pub type Game {
   claim every method { board.is_same_puzzle(old @board, @board) }
 
 pub fn Game.new(take puzzle: Board) -> Game { Game { board: puzzle } }
+
+pub fn Game.refuse_paste(edit self) { @message = :pasted }
+pub fn Game.clear_message(edit self) { @message = none }
 
 pub fn Game.move_cursor(edit self, direction: Direction) {
   @direction = direction
@@ -61,7 +65,7 @@ pub fn Game.place(edit self, digit: Digit) {
     @adopt(next)
     @move_cursor(@direction)
   } else {
-    @refusal = why_tray_lacks(@board, digit)
+    @message = why_tray_lacks(@board, digit)
   }
 }
 
@@ -89,21 +93,21 @@ pub fn Game.write_digits(edit self) {
   }
 
   if @board.rows[@row].start is none {
-    @refusal = :no_pointer
+    @message = :no_pointer
     return
   }
 
   var next = @board
   if next.write_digits(@row) is some(lacking) {
-    @refusal = why_tray_lacks(next, lacking)
+    @message = why_tray_lacks(next, lacking)
   } else if next == @board {
-    @refusal = :no_digits
+    @message = :no_digits
   }
 
   @adopt(next)
 }
 
-fn why_tray_lacks(position: Board, digit: Digit) -> Refusal {
+fn why_tray_lacks(position: Board, digit: Digit) -> Message {
   if digit >= position.base { return :not_in_base(digit) }
   if position.tiles.has(digit) { :all_placed(digit) } else { :no_such_tile(digit) }
 }
@@ -132,7 +136,7 @@ pub fn Game.toggle_pointer(edit self) {
 
   var next = @board
   start: Size? = if next.rows[@row].start == @cursor { none } else { @cursor }
-  if next.point(@row, start) { @adopt(next) } else { @refusal = :bolted }
+  if next.point(@row, start) { @adopt(next) } else { @message = :bolted }
 }
 
 pub fn Game.turn(edit self, direction: Direction) {
@@ -167,7 +171,7 @@ pub fn Game.undo(edit self) {
 
   match @past.pop() {
     some(earlier) => @board = earlier.into_owned()
-    none => @refusal = :no_undo
+    none => @message = :no_undo
   }
 }
 

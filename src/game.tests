@@ -15,9 +15,9 @@ test "the cursor carries on the way it was last moved" {
 }
 
 test "a tile that's refused says why, and leaves the cursor" {
-  expect after_typing("A").refusal == :not_in_base(10)
-  expect after_typing("3").refusal == :no_such_tile(3)
-  expect after_typing("11").refusal == :all_placed(1) and after_typing("11").cursor == 1
+  expect after_typing("A").message == :not_in_base(10)
+  expect after_typing("3").message == :no_such_tile(3)
+  expect after_typing("11").message == :all_placed(1) and after_typing("11").cursor == 1
 }
 
 test "a pointer is put down and picked up with the same action" {
@@ -64,25 +64,25 @@ test "no tile is lost, and undo leads back through every position" (actions: Lis
     game.undo()
   }
 
-  expect game.refusal == :no_undo
+  expect game.message == :no_undo
 }
 
 // What a player would do by hand: walk to the seat of each digit that's shown, and type it. Returns
 // the board, and the first message.
-fn copied_by_hand(position: Board, row: Size) -> (Board, Refusal?) {
+fn copied_by_hand(position: Board, row: Size) -> (Board, Message?) {
   if position.rows[row].start is none { return (position, :no_pointer) }
   sums = model.sums(position, row)
   if sums.all(sum => sum.digit_shown() is none) { return (position, :no_digits) }
 
-  var game = Game.new(position), first_refusal: Refusal? = none
+  var game = Game.new(position), first_message: Message? = none
   for sum in reverse sums {
     digit = sum.digit_shown() else continue
     while sum.answer_seat != game.cursor { game.move_cursor(:anticlockwise) }
     game.place(Digit(digit))
-    first_refusal = first_refusal else game.refusal
+    first_message = first_message else game.message
   }
 
-  (game.board, first_refusal)
+  (game.board, first_message)
 }
 
 test "on every kind of puzzle, writing is the same as copying by hand, and is one undo" {
@@ -98,7 +98,7 @@ test "on every kind of puzzle, writing is the same as copying by hand, and is on
     before = game
 
     game.write_digits()
-    expect (game.board, game.refusal) == copied_by_hand(position, before.row)
+    expect (game.board, game.message) == copied_by_hand(position, before.row)
     expect (game.cursor, game.direction, game.row) == (before.cursor, before.direction, before.row)
     expect game.past.size == Int(game.board != position)
     game.undo()
