@@ -9,7 +9,7 @@ import ./walkthrough { Walkthrough }
 
 pub type Mode = playing | learning(Walkthrough) | choosing(Menu, has_failed: Bool) | reading_help
 
-// The ways to leave a ring. Each asks first if the ring is half-finished.
+// The ways to leave a ring. Each asks first if the player has work to lose.
 pub type Departure = quit | new_ring(Menu)
 
 // `kind` is what was last asked for, which is where the menu opens. `questions` has those that wait
@@ -70,7 +70,7 @@ pub fn App.handle(edit self, event: Event, has_room: Bool) -> Bool {
   spec asked = (old self).question(has_room)
   spec is_yes = event is :key(:char('y' | 'Y'), :plain)
 
-  // A half-finished ring, even a cleared one, is only left by a y to the question on the screen.
+  // With work to lose, a ring is only left by a y to the question on the screen.
   claim if game.has_work_to_lose(old @game) {
     @has_quit == (old @has_quit or (is_yes and asked is some(:quit)))
       and (has_same_ring(old self, self) or (is_yes and asked is some(:new_ring(_))))
@@ -221,7 +221,7 @@ fn App.press_in_menu(edit self, key: Key, take kind: Menu) -> Bool {
 fn App.ask_or_leave(edit self, departure: Departure) {
   claim if game.has_work_to_lose(old @game) { is_asking(self, departure, over: old self) }
 
-  if @game.is_half_finished() { @questions.push(departure) } else { @leave(departure) }
+  if @game.has_work_to_lose() { @questions.push(departure) } else { @leave(departure) }
 }
 
 fn App.leave(edit self, departure: Departure) {

@@ -237,7 +237,7 @@ pub fn Board.is_solved(self) -> Bool {
   true
 }
 
-// Whether the player has something to lose: a tile or a pointer of their own, on an unsolved ring.
+// Whether the ring is unsolved, and has a tile or a pointer of the player's own.
 pub fn Board.is_half_finished(self) -> Bool {
   claim {
     has_tile = any seat in @seats { seat is not none }

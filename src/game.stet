@@ -175,8 +175,8 @@ pub fn Game.undo(edit self) {
   }
 }
 
-// Whether the player has something to lose. An empty ring is judged by what undo would bring back.
-pub fn Game.is_half_finished(self) -> Bool {
+// An empty ring is never half-finished, so it's judged by the one that undo would bring back.
+pub fn Game.has_work_to_lose(self) -> Bool {
   claim result == has_work_to_lose(self)
 
   if @board != @board.cleared() { return @board.is_half_finished() }
