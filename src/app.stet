@@ -7,7 +7,7 @@ import ./game { Game, Message }
 import ./menu { Menu }
 import ./walkthrough { Walkthrough }
 
-pub type Mode = playing | learning(Walkthrough) | choosing(Menu, has_failed: Bool) | reading_help
+pub type Mode = playing | learning(Walkthrough) | choosing(Menu) | reading_help
 
 // The ways to leave a ring. Each asks first if the player has work to lose.
 pub type Departure = quit | new_ring(Menu)
@@ -145,7 +145,7 @@ fn App.press(edit self, event: Event) -> Bool {
   match copy @mode {
     :playing => @press_in_play(key)
     :learning(place) => @press_in_lesson(key, place)
-    :choosing(kind, _) => @press_in_menu(key, kind)
+    :choosing(kind) => @press_in_menu(key, kind)
     :reading_help => {
       @mode = :playing
       true
@@ -174,7 +174,7 @@ fn App.press_in_play(edit self, key: Key) -> Bool {
     :char('u') => @game.undo()
     :char('r') => @game.clear()
     :char('?' | 'h') => @mode = :reading_help
-    :char('n') => @mode = :choosing(@kind, has_failed: false)
+    :char('n') => @mode = :choosing(@kind)
     :char('t') => @mode = :learning(Walkthrough.by_reasoning(@game.board))
     :char('/') => @mode = :learning(Walkthrough.by_division(@game.board))
     else => return false
@@ -208,7 +208,7 @@ fn App.press_in_menu(edit self, key: Key, take kind: Menu) -> Bool {
   match key {
     :up | :down | :left | :right => {
       kind.move(key)
-      @mode = :choosing(kind, has_failed: false)
+      @mode = :choosing(kind)
     }
     :enter | :char(' ') => if kind.has_rings() { @ask_or_leave(:new_ring(kind)) }
     :escape => @mode = :playing
@@ -227,9 +227,10 @@ fn App.ask_or_leave(edit self, departure: Departure) {
 fn App.leave(edit self, departure: Departure) {
   match departure {
     :quit => @has_quit = true
-    :new_ring(kind) => match @dealer.find(kind.base, kind.length) {
-      some(puzzle) => (@game, @kind, @mode) = (Game.new(puzzle), kind, :playing)
-      none => @mode = :choosing(kind, has_failed: true)
+    :new_ring(kind) => {
+      // The finder tries every choice before it gives up, so no seed can make a listed kind fail.
+      puzzle = @dealer.find(kind.base, kind.length) else panic("a listed kind has a fair puzzle")
+      (@game, @kind, @mode) = (Game.new(puzzle), kind, :playing)
     }
   }
 }

@@ -49,7 +49,7 @@ pub fn show(edit state: App) {
     match state.mode {
       :playing => show_game(state.game)
       :learning(place) => show_lesson(place)
-      :choosing(kind, has_failed) => show_menu(kind, has_failed)
+      :choosing(kind) => show_menu(kind)
       :reading_help => {
         ui.canvas((edit frame) => help.draw(edit frame))
         show_keys([("Esc", "back"), ("q", "quit")])
@@ -95,15 +95,13 @@ fn show_lesson(place: Walkthrough) {
   show_keys(lesson_keys)
 }
 
-fn show_menu(kind: Menu, has_failed: Bool) {
+fn show_menu(kind: Menu) {
   ui.canvas(height: :fixed(scene_rows), (edit frame) => kind.draw(edit frame))
 
   name = "{kind.length.name} ring in base {kind.base}"
   show_passage(
     if not kind.has_rings() {
       Passage { heading: "There's no {name}", lines: [], tone: :doubtful }
-    } else if has_failed {
-      Passage { heading: "Found no fair {name} this time. Try again", lines: [], tone: :doubtful }
     } else {
       Passage { heading: "A new {name}", lines: [menu.description(kind.length)] }
     }

@@ -1,4 +1,5 @@
 // The menu of new rings.
+import ../finder { Length }
 import ./codes { down, enter, escape, left, right, up }
 import ./sittings { Sitting, expect_says, on_sevenths }
 
@@ -8,6 +9,15 @@ test "the menu finds a ring in another base, and remembers the choice" {
   expect on_sevenths()
     .press("n{down}{down}{right}{enter}n")
     .contains("A new medium ring in base 12")
+}
+
+test "every kind that the menu offers is dealt" {
+  set_time_limit(120s)
+  (base, length) = (each(6..=16), each(Length.all))
+  var sitting = on_sevenths()
+  chosen = sitting.press("n{up.repeat(4)}{down.repeat(base - 6)}{right.repeat(Int(length))}")
+  is_offered = chosen.contains("A new {length.name} ring in base {base}")
+  expect sitting.press(enter).contains("seats, in base {base}") == is_offered
 }
 
 test "the arrows stop at the menu's edges, and a choice that isn't dealt is forgotten" {

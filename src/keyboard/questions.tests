@@ -127,7 +127,7 @@ test "a half-finished ring is only lost by a y to a question that's on the scree
   )
   for act in acts.first_items(30) {
     mine = sitting.state.game
-    was_in_menu = sitting.state.mode is :choosing(_, _)
+    was_in_menu = sitting.state.mode is :choosing(_)
     asked = replace(edit shown, sitting.act(act))
 
     now = sitting.state.game

@@ -95,7 +95,7 @@ pub fn Sitting.expect_drawn_truly(edit self) {
     :playing => screen.expect_shows(frame, @state.game.board, @state.game.cursor, @state.game.row)
     :learning(place) =>
       screen.expect_shows(frame, place.position(), place.scene().seat, place.scene().row)
-    :choosing(_, _) | :reading_help => {}
+    :choosing(_) | :reading_help => {}
   }
 }
 
