@@ -2,15 +2,15 @@
 import extra/tui { Event, Key }
 import ./board { Board }
 import ./digits { Digit }
-import ./finder { Finder }
+import ./finder { Finder, Kind }
 import ./game { Game, Message }
-import ./menu { Menu }
+import ./menu
 import ./walkthrough { Walkthrough }
 
-pub type Mode = playing | learning(Walkthrough) | choosing(Menu) | reading_help
+pub type Mode = playing | learning(Walkthrough) | choosing(Kind) | reading_help
 
 // The ways to leave a ring. Each asks first if the player has work to lose.
-pub type Departure = quit | new_ring(Menu)
+pub type Departure = quit | new_ring(Kind)
 
 // `kind` is what was last asked for, which is where the menu opens. `questions` has those that wait
 // for an answer, latest last. There can be two, as q still asks while a small window hides the
@@ -20,14 +20,14 @@ pub type App {
   pub readonly mode: Mode = :playing,
   pub readonly has_quit: Bool = false,
   dealer: Finder,
-  kind: Menu,
+  kind: Kind,
   questions: List<Departure> = [],
 }
   // Whatever keys have been pressed, the puzzle on the screen can be solved.
   claim board.is_solvable(@game.board)
   claim if @mode is :learning(place) { place.is_about(@game.board) }
 
-pub fn App.new(take puzzle: Board, take dealer: Finder, kind: Menu) -> App {
+pub fn App.new(take puzzle: Board, take dealer: Finder, kind: Kind) -> App {
   proved require board.is_solvable(puzzle)
 
   App { game: Game.new(puzzle), dealer, kind }
@@ -204,10 +204,10 @@ fn App.press_in_lesson(edit self, key: Key, take place: Walkthrough) -> Bool {
   true
 }
 
-fn App.press_in_menu(edit self, key: Key, take kind: Menu) -> Bool {
+fn App.press_in_menu(edit self, key: Key, take kind: Kind) -> Bool {
   match key {
     :up | :down | :left | :right => {
-      kind.move(key)
+      menu.move(edit kind, key)
       @mode = :choosing(kind)
     }
     :enter | :char(' ') => if kind.has_rings() { @ask_or_leave(:new_ring(kind)) }
@@ -229,7 +229,7 @@ fn App.leave(edit self, departure: Departure) {
     :quit => @has_quit = true
     :new_ring(kind) => {
       // The finder tries every choice before it gives up, so no seed can make a listed kind fail.
-      puzzle = @dealer.find(kind.base, kind.length) else panic("a listed kind has a fair puzzle")
+      puzzle = @dealer.find(kind) else panic("a listed kind has a fair puzzle")
       (@game, @kind, @mode) = (Game.new(puzzle), kind, :playing)
     }
   }

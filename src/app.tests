@@ -3,7 +3,7 @@ import ./helpers { laid, partial, puzzle }
 // The board after these keys, starting with 1 and 4 on the first two seats.
 fn board_after(keys: [Key]) -> Board {
   start = laid(puzzle(10, "142857", [2, 3, 4]), "14")
-  var state = App.new(start, Finder.new(1), Menu { base: 10, length: :short })
+  var state = App.new(start, Finder.new(1), Kind { base: 10, length: :short })
   for key in keys { expect state.handle(:key(key, :plain), has_room: true) }
   state.game.board
 }

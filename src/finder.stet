@@ -22,6 +22,9 @@ pub table Length | min_seats: Int | max_seats: Int  | is_chained: Bool {
   epic           | 41             | Int.max_value() | true
 }
 
+// What a player can ask for. Some kinds have no rings.
+pub data Kind { base: PlayableBase, length: Length }
+
 // As many as fit on a screen of 24 rows.
 const max_multipliers = 4
 
@@ -42,22 +45,23 @@ pub type Finder {
 pub fn Finder.new(seed: Int) -> Finder { Finder { rng: random.new(seed) } }
 
 // Returns an empty board, with tiles that have been dealt as seldom as any fair puzzle's.
-pub fn Finder.find(edit self, base: PlayableBase, length: Length) -> Board? {
-  claim if result is some(puzzle) { board.is_solvable(puzzle) and puzzle.base == base }
+pub fn Finder.find(edit self, kind: Kind) -> Board? {
+  claim if result is some(puzzle) { board.is_solvable(puzzle) and puzzle.base == kind.base }
 
-  var candidates = rings(base, length)
+  base = kind.base
+  var candidates = rings(kind)
   @rng.shuffle(edit candidates)
   candidates.sort_by_int(ring => @times_dealt(ring, base))
   for equals in candidates.chunks_by(ring => @times_dealt(ring, base)) {
     for ring in equals {
       draft = draft_of(ring, base, random_choice(ring, base, edit @rng))
-      if @deal(draft, base, length) is some(puzzle) { return puzzle }
+      if @deal(draft, kind) is some(puzzle) { return puzzle }
     }
 
     // That seldom fails, but before giving up on these tiles, try all their other multipliers.
     for ring in equals {
       for chosen in every_choice(ring, base) {
-        if @deal(draft_of(ring, base, chosen), base, length) is some(puzzle) { return puzzle }
+        if @deal(draft_of(ring, base, chosen), kind) is some(puzzle) { return puzzle }
       }
     }
   }
@@ -69,27 +73,27 @@ fn Finder.times_dealt(self, ring: Cycle, base: Base) -> Int {
   @dealt.get((base, ring.digits.sorted())) else 0
 }
 
-fn Finder.deal(edit self, draft: Draft, base: Base, length: Length) -> Board? {
-  claim if result is some(puzzle) { board.is_solvable(puzzle) and puzzle.base == base }
+fn Finder.deal(edit self, draft: Draft, kind: Kind) -> Board? {
+  claim if result is some(puzzle) { board.is_solvable(puzzle) and puzzle.base == kind.base }
 
   if @unfair.has(draft) { return none }
-  puzzle = fair_puzzle(draft, base, length) else {
+  puzzle = fair_puzzle(draft, kind) else {
     @unfair.add(draft)
     return none
   }
 
-  @dealt.increment((base, puzzle.tiles))
+  @dealt.increment((kind.base, puzzle.tiles))
   puzzle
 }
 
 // The fewest and the most seats among the puzzles of this kind that are dealt.
-pub fn seat_range(base: PlayableBase, length: Length) -> (Int, Int)? {
-  seat_ranges(base)[Int(length)]
-}
+pub fn Kind.seat_range(self) -> (Int, Int)? { seat_ranges(@base)[Int(@length)] }
+
+pub fn Kind.has_rings(self) -> Bool { @seat_range() is not none }
 
 // The lengths that this base has rings of, shortest first.
 pub fn lengths_in(base: PlayableBase) -> List<Length> {
-  Length.all.filter(length => seat_range(base, length) is not none)
+  Length.all.filter(length => Kind { base, length }.has_rings())
 }
 
 // Some sizes of ring make no fair puzzle. Finding out which is too slow for the start of a run, and
@@ -110,7 +114,8 @@ table seat_ranges(base: PlayableBase) -> [(Int, Int)?; 4] {
 
 // A chained ring's denominator divides multiplier × base - 1, so it's below the base squared. Rings
 // from larger ones seldom have two multipliers.
-fn rings(base: Base, length: Length) -> List<Cycle> {
+fn rings(kind: Kind) -> List<Cycle> {
+  Kind { base, length } = kind
   var found = List<Cycle>()
   for denominator in 2..base * base {
     if denominator.gcd(base) > 1 { continue }
@@ -172,13 +177,13 @@ fn draft_of(ring: Cycle, base: Base, chosen: [Digit]) -> Draft {
   Draft { tiles: ring.digits.sorted(), rows }
 }
 
-fn fair_puzzle(draft: Draft, base: Base, length: Length) -> Board? {
-  claim if result is some(puzzle) { board.is_solvable(puzzle) and puzzle.base == base }
+fn fair_puzzle(draft: Draft, kind: Kind) -> Board? {
+  claim if result is some(puzzle) { board.is_solvable(puzzle) and puzzle.base == kind.base }
 
-  free = Board.new(base, draft.tiles, draft.rows.map(row => Row { times: row.times }))
-  if not length.is_chained and is_teachable(free) { return free }
+  free = Board.new(kind.base, draft.tiles, draft.rows.map(row => Row { times: row.times }))
+  if not kind.length.is_chained and is_teachable(free) { return free }
 
-  bolted = Board.new(base, draft.tiles, draft.rows)
+  bolted = Board.new(kind.base, draft.tiles, draft.rows)
   if is_teachable(bolted) { bolted } else { none }
 }
 

@@ -4,7 +4,7 @@ import random
 import ./arithmetic { Times }
 import ./board { Board, Row }
 import ./digits { Base, Digit }
-import ./finder { Finder, Length, PlayableBase }
+import ./finder { Finder, Kind, Length, PlayableBase }
 import ./reasoning
 
 // Reads digits such as "076923".
@@ -57,7 +57,7 @@ pub fn exact(ring: Str, base: Base) -> big.Integer {
 // The puzzle that a run with this seed starts with.
 pub fn first_puzzle(seed: Int, base: PlayableBase = 10, length: Length = :short) -> Board {
   var dealer = Finder.new(seed)
-  dealer.find(base, length) else panic("there's no such kind of ring")
+  dealer.find(Kind { base, length }) else panic("there's no such kind of ring")
 }
 
 // A puzzle that the finder deals, with all of its valid rings.
@@ -65,7 +65,7 @@ pub data Deal { empty: Board, goals: List<Board> }
 
 pub fn deal(base: PlayableBase, length: Length, seed: Int) -> Deal? {
   var dealer = Finder.new(seed)
-  empty = try dealer.find(base, length)
+  empty = try dealer.find(Kind { base, length })
   Deal { empty, goals: reasoning.solutions(empty) else panic("there's no limit") }
 }
 

@@ -8,8 +8,7 @@ import system
 import terminal
 import extra/term_ui as ui
 import ./app { App }
-import ./finder { Finder, Length, PlayableBase }
-import ./menu { Menu }
+import ./finder { Finder, Kind, Length, PlayableBase }
 import ./view
 import ./words
 
@@ -43,7 +42,8 @@ fn main() -> u8 {
   var dealer = Finder.new(options.seed else Random.below(Int.max_value()))
   offered = finder.lengths_in(options.base)
   length = options.length else offered[0]
-  puzzle = dealer.find(options.base, length) else {
+  kind = Kind { base: options.base, length }
+  puzzle = dealer.find(kind) else {
     names = system.unquoted_line(words.listed(offered.map(other => Text(other.name)), "or"))
     return io.report(
       2,
@@ -51,7 +51,7 @@ fn main() -> u8 {
     )
   }
 
-  var app = App.new(puzzle, dealer, Menu { base: options.base, length })
+  var app = App.new(puzzle, dealer, kind)
   ending = run_on_screen(edit app) catch e {
     return io.report(1, "carousel: can't use the terminal: {e}")
   }

@@ -83,7 +83,7 @@ test "a length that the base lacks is refused, with those that it has" {
 // The lengths that the menu offers in this base, shortest first.
 fn offered_in(base: PlayableBase) -> List<Text> {
   Length.all
-    .filter(length => Menu { base, length }.has_rings())
+    .filter(length => Kind { base, length }.has_rings())
     .sorted_by(length => length.min_seats)
     .map(length => Text(length.name))
 }

@@ -1,24 +1,20 @@
-// Choosing the next ring, from a grid of bases and lengths.
+// The screen for choosing the next kind of ring, from a grid of bases and lengths.
 import extra/tui { Frame, Key, Style }
-import ./finder { Length, PlayableBase }
+import ./finder { Kind, Length, PlayableBase }
 import ./scene
 
-pub data Menu { base: PlayableBase, length: Length }
-
-pub fn Menu.has_rings(self) -> Bool { finder.seat_range(@base, @length) is not none }
-
 // An arrow at the edge of the grid does nothing.
-pub fn Menu.move(edit self, key: Key) {
+pub fn move(edit chosen: Kind, key: Key) {
   match key {
-    :up => @base = PlayableBase.of(@base - 1) else @base
-    :down => @base = PlayableBase.of(@base + 1) else @base
-    :left => @length = Length.all.get(Int(@length) - 1) else @length
-    :right => @length = Length.all.get(Int(@length) + 1) else @length
+    :up => chosen.base = PlayableBase.of(chosen.base - 1) else chosen.base
+    :down => chosen.base = PlayableBase.of(chosen.base + 1) else chosen.base
+    :left => chosen.length = Length.all.get(Int(chosen.length) - 1) else chosen.length
+    :right => chosen.length = Length.all.get(Int(chosen.length) + 1) else chosen.length
     else => {}
   }
 }
 
-pub fn Menu.draw(self, edit frame: Frame) {
+pub fn draw(edit frame: Frame, chosen: Kind) {
   frame.put(1, 0, "Find a new ring", Style { bold: true })
   for length in Length.all {
     frame.put(column_of(length), 2, " {length.name}", scene.faint)
@@ -26,15 +22,16 @@ pub fn Menu.draw(self, edit frame: Frame) {
 
   for base in finder.lowest_base..=finder.highest_base {
     line = 3 + base - finder.lowest_base
-    frame.put(3, line, "base {base}", Style { bold: base == @base })
+    frame.put(3, line, "base {base}", Style { bold: base == chosen.base })
     for length in Length.all {
-      label = match finder.seat_range(base, length) {
+      kind = Kind { base, length }
+      label = match kind.seat_range() {
         some((fewest, most)) if fewest == most => "{most} seats"
         some((fewest, most)) => "{fewest}–{most} seats"
         none => "·"
       }
 
-      if self == (Menu { base, length }) {
+      if kind == chosen {
         frame.put(column_of(length), line, "[{label}]", Style { reverse: true })
       } else {
         frame.put(column_of(length), line, " {label}", Style {})

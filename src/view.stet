@@ -5,9 +5,10 @@ import ./app { App, Departure }
 import ./board { Board }
 import ./commentary
 import ./digits
+import ./finder { Kind }
 import ./game { Game }
 import ./help
-import ./menu { Menu }
+import ./menu
 import ./ring_view
 import ./scene { Scene }
 import ./sums_view
@@ -95,8 +96,8 @@ fn show_lesson(place: Walkthrough) {
   show_keys(lesson_keys)
 }
 
-fn show_menu(kind: Menu) {
-  ui.canvas(height: :fixed(scene_rows), (edit frame) => kind.draw(edit frame))
+fn show_menu(kind: Kind) {
+  ui.canvas(height: :fixed(scene_rows), (edit frame) => menu.draw(edit frame, kind))
 
   name = "{kind.length.name} ring in base {kind.base}"
   show_passage(

@@ -3,9 +3,8 @@ import extra/term_ui as ui
 import extra/tui { Frame, Key, Mods }
 import ../app { App }
 import ../board { Board }
-import ../finder { Finder, Length, PlayableBase }
+import ../finder { Finder, Kind, Length, PlayableBase }
 import ../helpers
-import ../menu { Menu }
 import ../reading
 import ../screen
 import ../view
@@ -19,14 +18,15 @@ pub type Sitting { pub readonly state: App, session: ui.Session }
 // 0 2 3 6 7 9, with ×3 and ×4.
 pub fn Sitting.new(length: Length = :short, base: PlayableBase = 10, seed: Int = 1) -> Sitting {
   var dealer = Finder.new(seed)
-  first = dealer.find(base, length) else panic("there's no such kind of ring")
-  state = App.new(first, dealer, Menu { base, length })
+  kind = Kind { base, length }
+  first = dealer.find(kind) else panic("there's no such kind of ring")
+  state = App.new(first, dealer, kind)
   Sitting { state, session: ui.Session.new((80, 24)) }
 }
 
 // Starts on a position that needn't be one that's dealt.
 pub fn Sitting.on(position: Board, size: (Int, Int) = (80, 24)) -> Sitting {
-  state = App.new(position, Finder.new(1), Menu { base: 10, length: :short })
+  state = App.new(position, Finder.new(1), Kind { base: 10, length: :short })
   Sitting { state, session: ui.Session.new(size) }
 }
 
