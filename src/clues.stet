@@ -9,6 +9,7 @@ import ./arithmetic
 import ./board { Board }
 import ./digits { Digit }
 import ./repeating { divides }
+import ./divisors
 
 pub type Source =
   | bolt(row: Size, multiplier: Digit, start: Size)
@@ -37,7 +38,7 @@ pub fn narrowing(puzzle: Board) -> List<Clue> {
     }
 
     value = value_of(source, puzzle)
-    divisor = common_divisor(value, so_far)
+    divisor = divisors.common_divisor(value, so_far)
     prove is_clue(divisor.value(), puzzle) by {
       the_divisor_of_clues_is_a_clue(value.value(), so_far.value(), puzzle)
     }
@@ -78,28 +79,6 @@ fn value_of(source: Source, puzzle: Board) -> Integer {
   }
 }
 
-// Euclid's algorithm. `big` has one too, but says nothing of its answer that a proof could use.
-pub fn common_divisor(take one: Integer, take other: Integer) -> Integer {
-  proved require one.value() >= 0, other.value() >= 0
-  claim result.value() == euclid((old one).value(), (old other).value())
-  claim if (old one).value() > 0 {
-    divides(result.value(), (old one).value()) and divides(result.value(), (old other).value())
-  }
-
-  claim terminates
-
-  proof euclid_divides_both(one.value(), other.value())
-  while one.div_rem_floor(other) is some(division) {
-    decreases other.value()
-    invariant one.value() >= 0 and other.value() >= 0
-    invariant euclid(one.value(), other.value()) == euclid((old one).value(), (old other).value())
-
-    (one, other) = (other, division.remainder)
-  }
-
-  one
-}
-
 // This number, times the fraction of any valid ring of the puzzle, is whole.
 pub spec fn is_clue(number: Int, puzzle: Board) -> Bool {
   every goal: Board {
@@ -113,10 +92,4 @@ pub spec fn is_clue(number: Int, puzzle: Board) -> Bool {
 // ring.
 pub spec fn is_denominator(number: Int, puzzle: Board) -> Bool {
   is_clue(number, puzzle) and divides(number, repeating.nines(puzzle.base, puzzle.seats.size))
-}
-
-pub spec fn euclid(one: Int, other: Int) -> Int {
-  decreases other
-
-  if other <= 0 or one < 0 { one } else { euclid(other, one % other) }
 }

@@ -29,8 +29,3 @@ test "a clue that's too large for a machine integer is exact" {
   expect listed(first_puzzle(13, 14, :medium))
     == "30491346729331195903 leaves 30491346729331195903, 2251799813685247 leaves 103"
 }
-
-test "the common divisor is the greatest" (one: u32, other: u32) {
-  expect common_divisor(Integer.from_int(one), Integer.from_int(other))
-    == Integer.from_int(Int(one).gcd(other))
-}

@@ -6,6 +6,7 @@ import ./arithmetic { value }
 import ./clues
 import ./digits { Base, Digit }
 import ./repeating { divides, nines, read_from }
+import ./divisors
 
 // A fraction between 0 and 1. The finder's own `Fraction` holds only small numbers.
 pub data Ratio { numerator: Integer, denominator: Integer }
@@ -49,7 +50,7 @@ pub fn Ratio.in_lowest_terms(self) -> Ratio {
   claim result.numerator.value() * @denominator.value()
     == @numerator.value() * result.denominator.value()
 
-  common = clues.common_divisor(@denominator, @numerator)
+  common = divisors.common_divisor(@denominator, @numerator)
   Ratio {
     numerator: divided(@numerator, common).quotient,
     denominator: divided(@denominator, common).quotient,

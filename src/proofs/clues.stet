@@ -41,20 +41,9 @@ proof fn every_source_gives_a_clue(source: Source, puzzle: Board) {
   }
 }
 
-proof fn euclid_divides_both(one: Int, other: Int) {
-  require one >= 0, other >= 0
-  claim if one > 0 or other > 0 {
-    divides(euclid(one, other), one) and divides(euclid(one, other), other)
-  }
-
-  decreases other
-
-  if other > 0 { euclid_divides_both(other, one % other) }
-}
-
 proof fn euclid_keeps_multiples(modulus: Int, factor: Int, one: Int, other: Int) {
   require one >= 0, other >= 0, divides(modulus, factor * one), divides(modulus, factor * other)
-  claim divides(modulus, factor * euclid(one, other))
+  claim divides(modulus, factor * divisors.euclid(one, other))
   decreases other
 
   if other > 0 { euclid_keeps_multiples(modulus, factor, other, one % other) }
@@ -62,11 +51,11 @@ proof fn euclid_keeps_multiples(modulus: Int, factor: Int, one: Int, other: Int)
 
 proof fn the_divisor_of_clues_is_a_clue(one: Int, other: Int, puzzle: Board) {
   require one >= 0, other >= 0, is_clue(one, puzzle), is_clue(other, puzzle)
-  claim is_clue(euclid(one, other), puzzle)
+  claim is_clue(divisors.euclid(one, other), puzzle)
 
   prove every goal: Board {
     if board.solves(goal, puzzle) {
-      repeating.is_cleared_by(goal.base, board.ring_of(goal), euclid(one, other))
+      repeating.is_cleared_by(goal.base, board.ring_of(goal), divisors.euclid(one, other))
     }
   } by {
     ring = board.ring_of(goal)
