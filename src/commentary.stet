@@ -2,8 +2,8 @@
 import ./board { Board }
 import ./columns { Column }
 import ./digits { glyph }
-import ./fractions
 import ./game { Game, Message }
+import ./long_division { Fraction }
 import ./ring_view
 import ./words { Passage }
 
@@ -131,7 +131,7 @@ fn on_cursor(played: Game) -> Passage {
 // The fraction is worked out from the player's own ring, which may not be the finder's.
 fn on_solution(position: Board) -> Passage {
   ring = position.ring() else panic("a solved ring is full")
-  (numerator, denominator) = fractions.behind(ring, position.base)
+  Fraction { numerator, denominator } = Fraction.behind(ring, position.base)
   multiples = position.rows.map(row => "{numerator.mul_int(row.times.multiplier)}/{denominator}")
   in_decimal = if position.base == 10 { "" } else { " (in decimal)" }
 

@@ -3,7 +3,7 @@ import big { Integer }
 import ./board { Board }
 import ./clues { Clue }
 import ./digits { Digit }
-import ./long_division { Ratio }
+import ./long_division { Fraction }
 import ./numerators { Success, Survey }
 import ./objections
 import ./reasoning { Move }
@@ -15,19 +15,25 @@ pub type Stage =
   | clue(Clue, is_first: Bool, is_last: Bool)
   | numerators(Survey)
   | selection(Selection)
-  | lift(fraction: Ratio, misfits: List<Move>)
+  | lift(fraction: Fraction, misfits: List<Move>)
   | tile(Line)
-  | pointer(fraction: Ratio, row: Size, start: Size)
+  | pointer(fraction: Fraction, row: Size, start: Size)
   | solved
 
 pub data DivisionStep { stage: Stage, before: Board, after: Board }
 
 // Of the player's `pieces`, this fraction's ring has `kept`, and so do those of the `tied`
 // numerators.
-pub data Selection { fraction: Ratio, pieces: Size, kept: Int, tied: List<Integer>, is_only: Bool }
+pub data Selection {
+  fraction: Fraction,
+  pieces: Size,
+  kept: Int,
+  tied: List<Integer>,
+  is_only: Bool,
+}
 
 // One line of the division: remainder × base = digit × denominator + next.
-pub data Line { fraction: Ratio, seat: Size, remainder: Integer, digit: Digit, next: Integer }
+pub data Line { fraction: Fraction, seat: Size, remainder: Integer, digit: Digit, next: Integer }
 
 pub fn teach(position: Board) -> List<DivisionStep> {
   proved require board.is_solvable(position)
@@ -109,7 +115,7 @@ fn selection_of(chosen: Success, survey: Survey, position: Board) -> Selection {
 }
 
 // The steps from a part of the fraction's ring to the whole of it.
-fn divide_out(kept: Board, fraction: Ratio, ring: Board) -> List<DivisionStep> {
+fn divide_out(kept: Board, fraction: Fraction, ring: Board) -> List<DivisionStep> {
   proved require board.leads_to(kept, ring), fraction.repeats(ring.base, board.ring_of(ring))
   claim never panics except ["deep recursion"]
   claim every step in result { adds_to(step, kept) }

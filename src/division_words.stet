@@ -4,7 +4,7 @@ import ./board { Board }
 import ./clues { Clue }
 import ./digits { Digit, glyph }
 import ./division { DivisionStep, Line, Selection }
-import ./long_division { Ratio }
+import ./long_division { Fraction }
 import ./numerators { Failure, Survey }
 import ./words { Passage }
 
@@ -161,7 +161,7 @@ fn on_line(position: Board, line: Line) -> Passage {
   Passage { heading: "{words.capitalized(words.seat(line.seat))} is {named(line.digit)}", lines }
 }
 
-fn on_pointer(position: Board, fraction: Ratio, row: Size, start: Size) -> Passage {
+fn on_pointer(position: Board, fraction: Fraction, row: Size, start: Size) -> Passage {
   product = position.rows[row]
   multiplier = product.times.multiplier
   remainder = fraction.numerator.mul_int(multiplier)
@@ -194,7 +194,7 @@ fn on_pointer(position: Board, fraction: Ratio, row: Size, start: Size) -> Passa
   Passage { heading: "{words.product(position, row)} starts at {words.seat(start)}", lines }
 }
 
-fn written(fraction: Ratio) -> Text { "{fraction.numerator}/{fraction.denominator}" }
+fn written(fraction: Fraction) -> Text { "{fraction.numerator}/{fraction.denominator}" }
 
 // The first tile of this digit that the puzzle doesn't have.
 fn one_more(position: Board, digit: Digit) -> Text {

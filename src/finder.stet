@@ -2,8 +2,8 @@
 import random
 import ./arithmetic { Times }
 import ./board { Board, Row }
+import ./cycles { Cycle }
 import ./digits { Base, Digit }
-import ./fractions { Cycle, Fraction }
 import ./chain
 import ./reasoning
 
@@ -121,7 +121,7 @@ fn rings(kind: Kind) -> List<Cycle> {
     if denominator.gcd(base) > 1 { continue }
     for numerator in 1..denominator {
       if numerator.gcd(denominator) > 1 { continue }
-      ring = Fraction { numerator, denominator }.cycle(base)
+      ring = Cycle.new(numerator, denominator, base)
       if not length.min_seats <= ring.digits.size <= length.max_seats { break }
 
       // A larger numerator has only some of this one's multipliers.

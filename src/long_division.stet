@@ -8,15 +8,25 @@ import ./digits { Base, Digit }
 import ./repeating { divides, nines, read_from }
 import ./divisors
 
-// A fraction between 0 and 1. The finder's own `Fraction` holds only small numbers.
-pub data Ratio { numerator: Integer, denominator: Integer }
+// A fraction between 0 and 1.
+pub data Fraction { numerator: Integer, denominator: Integer }
   where numerator.sign() > 0 and numerator.compare(denominator) < 0
 
 // The remainder that's divided to give each digit, and then the one that's left at the end.
 pub data Working { digits: List<Digit>, remainders: List<Integer> }
 
+// The fraction that repeats this ring, in lowest terms. All zeros would be 0, and all nines 1.
+pub fn Fraction.behind(ring: [Digit], base: Base) -> Fraction {
+  require ring.any(digit => digit > 0), ring.any(digit => digit < base - 1)
+
+  var numerator = Integer.from_int(0)
+  for digit in ring { numerator = numerator.mul_int(base).add_int(digit) }
+  denominator = Integer.from_int(base).pow(ring.size).sub_int(1)
+  Fraction { numerator, denominator }.in_lowest_terms()
+}
+
 // Works out the first `size` digits after the point.
-pub fn Ratio.divide(self, base: Base, size: Size) -> Working {
+pub fn Fraction.divide(self, base: Base, size: Size) -> Working {
   claim result.digits.size == size and result.is_of(self, base)
 
   var working = Working { digits: [], remainders: [@numerator] }
@@ -46,12 +56,12 @@ pub fn Working.starts_of(self, multiplier: Digit) -> List<Size> {
     .filter(seat => @remainders[seat].compare(wanted) == 0)
 }
 
-pub fn Ratio.in_lowest_terms(self) -> Ratio {
+pub fn Fraction.in_lowest_terms(self) -> Fraction {
   claim result.numerator.value() * @denominator.value()
     == @numerator.value() * result.denominator.value()
 
   common = divisors.common_divisor(@denominator, @numerator)
-  Ratio {
+  Fraction {
     numerator: divided(@numerator, common).quotient,
     denominator: divided(@denominator, common).quotient,
   }
@@ -66,12 +76,12 @@ fn divided(number: Integer, divisor: Integer) -> big.Division {
 }
 
 // The fraction is this ring, repeated for ever after the point.
-pub spec fn Ratio.repeats(self, base: Int, ring: [Digit]) -> Bool {
+pub spec fn Fraction.repeats(self, base: Int, ring: [Digit]) -> Bool {
   repeating.repeats_in(base, ring, @numerator.value(), @denominator.value())
 }
 
 // Each line is true: remainder × base = digit × denominator + next remainder.
-pub spec fn Working.is_of(self, fraction: Ratio, base: Int) -> Bool {
+pub spec fn Working.is_of(self, fraction: Fraction, base: Int) -> Bool {
   @remainders.size == @digits.size + 1
     and @remainders[0].value() == fraction.numerator.value()
     and arithmetic.is_in_base(base, @digits)

@@ -6,7 +6,7 @@ import ./arithmetic
 import ./board { Board, Row }
 import ./clues
 import ./digits { Digit }
-import ./long_division { Ratio, Working }
+import ./long_division { Fraction, Working }
 import ./objections
 import ./repeating { divides, nines }
 
@@ -15,10 +15,10 @@ const max_explained = 20
 
 pub type Reason = no_tile(seat: Size, digit: Digit) | no_remainder(multiplier: Digit)
 
-pub data Failure { fraction: Ratio, reason: Reason }
+pub data Failure { fraction: Fraction, reason: Reason }
 
 // `ring` is solved, and has each of the player's pointers that's right for it.
-pub data Success { fraction: Ratio, ring: Board }
+pub data Success { fraction: Fraction, ring: Board }
 
 // What became of the numerators from 1 to `last`. Both lists are in that order.
 pub data Survey {
@@ -67,7 +67,7 @@ pub fn survey(position: Board, denominator: Integer) -> Survey {
     }
 
     found.last = found.last.add_int(1)
-    fraction = Ratio { numerator: found.last, denominator }
+    fraction = Fraction { numerator: found.last, denominator }
     match attempt(fraction, position) {
       :works(ring) => found.working.push(Success { fraction, ring })
       :fails(reason) => if found.first_failures.size < max_explained {
@@ -80,7 +80,7 @@ pub fn survey(position: Board, denominator: Integer) -> Survey {
 }
 
 // Lays out what the fraction writes on an empty ring.
-fn attempt(fraction: Ratio, position: Board) -> Outcome {
+fn attempt(fraction: Fraction, position: Board) -> Outcome {
   proved require divides(fraction.denominator.value(), nines(position.base, position.size()))
   claim never panics except ["deep recursion"]
   claim if result is :works(ring) { is_written_by(ring, fraction, position) }
@@ -166,7 +166,7 @@ pub spec fn Survey.is_exact(self, position: Board) -> Bool {
 }
 
 // The ring is a valid one of this puzzle, and is what repeats in the fraction.
-pub spec fn is_written_by(ring: Board, fraction: Ratio, position: Board) -> Bool {
+pub spec fn is_written_by(ring: Board, fraction: Fraction, position: Board) -> Bool {
   board.solves(ring, position) and fraction.repeats(ring.base, board.ring_of(ring))
 }
 

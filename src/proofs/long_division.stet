@@ -2,7 +2,7 @@
 part of long_division
 
 // If the denominator divides the nines, the numerator comes back after that many digits.
-pub proof fn a_division_repeats(working: Working, fraction: Ratio, base: Base) {
+pub proof fn a_division_repeats(working: Working, fraction: Fraction, base: Base) {
   require working.is_of(fraction, base)
   require divides(fraction.denominator.value(), nines(base, working.digits.size))
   claim fraction.repeats(base, working.digits)
@@ -19,7 +19,7 @@ pub proof fn a_division_repeats(working: Working, fraction: Ratio, base: Base) {
   )
 }
 
-proof fn the_lines_add_up(working: Working, fraction: Ratio, base: Base, size: Int) {
+proof fn the_lines_add_up(working: Working, fraction: Fraction, base: Base, size: Int) {
   require working.is_of(fraction, base), 0 <= size <= working.digits.size
   claim fraction.numerator.value() * power(base, size)
     == value(base, working.digits[..size]) * fraction.denominator.value()
@@ -32,7 +32,7 @@ proof fn the_lines_add_up(working: Working, fraction: Ratio, base: Base, size: I
 // Up to this seat the division writes the ring, and its remainder there is the reading from there.
 pub proof fn a_division_follows_the_ring(
   working: Working,
-  fraction: Ratio,
+  fraction: Fraction,
   base: Base,
   ring: [Digit],
   seat: Int,
@@ -80,7 +80,7 @@ proof fn equal_fractions_divide_alike(
 // A product starts at just the seats where the remainder is that multiple of the numerator.
 pub proof fn a_remainder_marks_a_product(
   working: Working,
-  fraction: Ratio,
+  fraction: Fraction,
   times: arithmetic.Times,
   seat: Int,
 ) {

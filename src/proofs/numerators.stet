@@ -59,7 +59,7 @@ proof fn a_valid_ring_has_a_numerator(goal: Board, denominator: Int, row: Int) {
   prove numerator_of(goal, denominator) * multiplier * modulus < denominator * modulus
 }
 
-proof fn a_valid_ring_is_worked_out(goal: Board, working: Working, fraction: Ratio) {
+proof fn a_valid_ring_is_worked_out(goal: Board, working: Working, fraction: Fraction) {
   require board.is_valid(goal), fraction.repeats(goal.base, board.ring_of(goal))
   require working.is_of(fraction, goal.base), working.digits.size == goal.seats.size
   claim is_worked_out_by(goal, working)
@@ -71,7 +71,7 @@ proof fn a_valid_ring_is_worked_out(goal: Board, working: Working, fraction: Rat
   }
 }
 
-proof fn a_ring_that_is_worked_out_is_valid(ring: Board, working: Working, fraction: Ratio) {
+proof fn a_ring_that_is_worked_out_is_valid(ring: Board, working: Working, fraction: Fraction) {
   require is_worked_out_by(ring, working)
   require working.is_of(fraction, ring.base), fraction.repeats(ring.base, working.digits)
   claim board.is_valid(ring) and fraction.repeats(ring.base, board.ring_of(ring))
