@@ -39,14 +39,13 @@ fn on_message(message: Message, played: Game) -> Text {
 }
 
 fn on_empty_ring(position: Board) -> Passage {
-  products = List.filled_by(position.rows.size, row => words.product(position, row))
   var lines: List<Text> = [
     "N is the number that you read clockwise from seat 1, and it may begin with 0. Place the tiles"
-      + " so that {words.listed(products, "and")} can each be read around the same ring, and put"
+      + " so that {words.products(position)} can each be read around the same ring, and put"
       + " each one's pointer on the seat where it begins.",
   ]
   if position.rows.find_where(row => row.is_bolted) is some(row) {
-    lines.push("As a clue, the pointer of {products[row]} is bolted in place (■).")
+    lines.push("As a clue, the pointer of {words.product(position, row)} is bolted in place (■).")
   }
 
   Passage { heading: "An empty ring of {position.size()} seats, in base {position.base}", lines }
@@ -133,7 +132,7 @@ fn on_solution(position: Board) -> Passage {
   ring = position.ring() else panic("a solved ring is full")
   Fraction { numerator, denominator } = Fraction.behind(ring, position.base)
   multiples = position.rows.map(row => "{numerator.mul_int(row.times.multiplier)}/{denominator}")
-  in_decimal = if position.base == 10 { "" } else { " (in decimal)" }
+  in_decimal = words.in_decimal(position)
 
   Passage {
     heading: "Solved! Press n for a new ring",

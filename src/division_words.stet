@@ -38,11 +38,10 @@ pub fn explain(step: DivisionStep) -> Passage {
 }
 
 fn on_idea(position: Board) -> Passage {
-  products = List.filled_by(position.rows.size, row => words.product(position, row))
   var lines: List<Text> = [
     "Write the {position.size()} digits of N after the point, and repeat them for ever. That's a"
       + " fraction. Find it, and long division will write the ring for you.",
-    "Reading from another seat only moves the point. So {words.listed(products, "and")} each give"
+    "Reading from another seat only moves the point. So {words.products(position)} each give"
       + " a multiple of the fraction that has the same digits, moved along.",
   ]
   if position.base != 10 {
@@ -76,7 +75,7 @@ fn on_clue(position: Board, clue: Clue, is_first: Bool, is_last: Bool) -> Passag
   is_written = number.size <= max_clue_digits
   var text = "{why} brings back the same digits. Take the fraction away, and they cancel:"
     + " {if is_written { number } else { "({formula})" }} times the fraction is a whole number"
-    + "{in_decimal(position)}."
+    + "{words.in_decimal(position)}."
   if not is_first {
     text.add(" The same goes for the greatest common divisor of the clues so far, {clue.divisor}.")
   }
@@ -98,7 +97,7 @@ fn on_survey(position: Board, survey: Survey) -> Passage {
     "N×{glyph(largest)} fits the ring, so {largest} times the fraction is below 1. The numerators"
       + " run from 1 to {survey.last}, as {survey.last} × {largest} ="
       + " {survey.last.mul_int(largest)} is the last below {survey.denominator}"
-      + "{in_decimal(position)}. One works if it writes just the puzzle's tiles, and each"
+      + "{words.in_decimal(position)}. One works if it writes just the puzzle's tiles, and each"
       + " multiplier times it comes as a remainder.",
     "{words.listed(working, "and")} {verb}.",
   ]
@@ -143,7 +142,7 @@ fn on_selection(position: Board, selection: Selection) -> Passage {
   name = if whole == reduced { whole } else { "{whole} = {reduced}" }
   Passage {
     heading: "Take {name}",
-    lines: [why, "In lowest terms, the fraction is {reduced}{in_decimal(position)}."],
+    lines: [why, "In lowest terms, the fraction is {reduced}{words.in_decimal(position)}."],
   }
 }
 
@@ -152,7 +151,7 @@ fn on_line(position: Board, line: Line) -> Passage {
   from = if line.seat == 0 { "the numerator of {written(line.fraction)}" } else { "the remainder" }
   again = if line.next == line.fraction.numerator { ", which is the numerator again" } else { "" }
   var lines: List<Text> = [
-    "Multiply {from} by the base, and divide by {denominator}{in_decimal(position)}:",
+    "Multiply {from} by the base, and divide by {denominator}{words.in_decimal(position)}:",
     "{line.remainder} × {position.base} = {line.digit} × {denominator} + {line.next}",
     "So the digit is {named(line.digit)}, and the next remainder is {line.next}{again}.",
   ]
@@ -167,7 +166,7 @@ fn on_pointer(position: Board, fraction: Fraction, row: Size, start: Size) -> Pa
   remainder = fraction.numerator.mul_int(multiplier)
   var lines: List<Text> = [
     "Multiply the numerator by {named(multiplier)}: {multiplier} × {fraction.numerator} ="
-      + " {remainder}{in_decimal(position)}. The remainder being divided at {words.seat(start)} is"
+      + " {remainder}{words.in_decimal(position)}. The remainder being divided at {words.seat(start)} is"
       + " {remainder}, so from there the division writes {remainder}/{fraction.denominator}, which"
       + " repeats {words.product(position, row)}.",
   ]
@@ -208,10 +207,6 @@ fn one_more(position: Board, digit: Digit) -> Text {
 
 fn named(digit: Digit) -> Text {
   if digit > 9 { "{digit}, the tile {glyph(digit)}" } else { "{digit}" }
-}
-
-fn in_decimal(position: Board) -> Str {
-  if position.base == 10 { "" } else { " (in decimal)" }
 }
 
 fn is_one(number: Integer) -> Bool { number == Integer.from_int(1) }

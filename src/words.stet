@@ -1,5 +1,5 @@
 // Phrases that the commentary and the lessons share. Seats are counted from 1 and in decimal, and
-// all arithmetic is written in the puzzle's base.
+// a column's arithmetic is written in the puzzle's base.
 import ./arithmetic { Times }
 import ./board { Board }
 import ./columns { Carry }
@@ -15,6 +15,11 @@ pub fn seat(at: Size) -> Text { "seat {at + 1}" }
 
 pub fn product(position: Board, row: Size) -> Text {
   "N×{glyph(position.rows[row].times.multiplier)}"
+}
+
+// All of them, as in "N×3 and N×4".
+pub fn products(position: Board) -> Text {
+  listed(List.filled_by(position.rows.size, row => product(position, row)), "and")
 }
 
 pub fn pieces(position: Board, moves: [Move]) -> Text {
@@ -43,6 +48,11 @@ pub fn one_of(choices: [Digit]) -> Text { listed(choices.map(digit => glyph(digi
 pub fn amount(number: Int, base: Base) -> Text {
   written = digits.in_base(number, base)
   if written == "{number}" { written } else { "{written} (decimal {number})" }
+}
+
+// What follows a fraction or its sums, which are decimal in every base.
+pub fn in_decimal(position: Board) -> Str {
+  if position.base == 10 { "" } else { " (in decimal)" }
 }
 
 pub fn carry_range(carry: Carry) -> Text {
