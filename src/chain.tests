@@ -2,6 +2,7 @@ import random
 import ./digits
 import ./finder { Length }
 import ./helpers { laid, puzzle, sevenths }
+import ./model { distance }
 import ./comparing
 
 fn last_ring(steps: [ChainStep]) -> Text {
@@ -63,17 +64,6 @@ test "from any position, what's taught as certain is true of every valid ring th
       }
     }
   }
-}
-
-// How many of a position's tiles and pointers a valid ring doesn't have.
-fn distance(position: Board, goal: Board) -> Int {
-  var count = 0
-  for at, seat in position.seats { count += Int(seat is not none and seat != goal.seats[at]) }
-  for at, row in position.rows {
-    count += Int(row.start is not none and row.start != goal.rows[at].start)
-  }
-
-  count
 }
 
 fn pieces_on(position: Board) -> Int {

@@ -2,7 +2,8 @@ import random
 import ./division_model
 import ./division_words
 import ./finder { Length, PlayableBase }
-import ./helpers { first_puzzle, laid, puzzle }
+import ./helpers { Slips, first_puzzle, laid, puzzle }
+import ./model { distance }
 
 fn headings(position: Board) -> List<Text> {
   teach(position).map(step => division_words.explain(step).heading)
@@ -58,17 +59,6 @@ test "of several seats for a pointer, the player's is kept, or else the first is
   expect said_at(position, size - 1).ends_with("also comes at seat 8, so take the first.")
 }
 
-// How many of a position's tiles and pointers another doesn't have.
-fn lifted(position: Board, other: Board) -> Int {
-  var count = 0
-  for at, seat in position.seats { count += Int(seat is not none and seat != other.seats[at]) }
-  for at, row in position.rows {
-    count += Int(row.start is not none and row.start != other.rows[at].start)
-  }
-
-  count
-}
-
 test "on every kind of dealt puzzle, the lesson is one chain to a valid ring, and lifts the least" {
   set_time_limit(120s)
   base = each(6..=16)
@@ -78,14 +68,14 @@ test "on every kind of dealt puzzle, the lesson is one chain to a valid ring, an
     var current = position, total = 0
     for step in teach(position) {
       expect step.before == current
-      expect lifted(step.after, current) <= Int(step.stage is :tile(_) | :pointer(_, _, _))
-      expect (lifted(current, step.after) > 0) == (step.stage is :lift(_, _))
-      total += lifted(current, step.after)
+      expect distance(step.after, current) <= Int(step.stage is :tile(_) | :pointer(_, _, _))
+      expect (distance(current, step.after) > 0) == (step.stage is :lift(_, _))
+      total += distance(current, step.after)
       current = step.after
     }
 
     expect helpers.multiplies_out(current)
-    expect total == dealt.goals.map(goal => lifted(position, goal)).min()
+    expect total == dealt.goals.map(goal => distance(position, goal)).min()
   }
 }
 
@@ -114,8 +104,6 @@ test "on every kind of dealt puzzle, the lesson says what a plain model does" {
   expect_said_as_in_the_model(dealt.empty)
   for slips in [0, 1, 3] { expect_said_as_in_the_model(dealt.position(slips, edit rng)) }
 }
-
-type Slips = Size where it <= 6
 
 test "it does so whatever the deal and the position" (
   base: PlayableBase,

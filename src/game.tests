@@ -1,9 +1,9 @@
 import random
 import ./finder { Length }
-import ./helpers { number, partial, puzzle }
+import ./helpers { number, partial, puzzle, sevenths }
 import ./model
 
-fn after_typing(text: Str, take game: Game = Game.new(puzzle(10, "142857", [2, 3]))) -> Game {
+fn after_typing(text: Str, take game: Game = Game.new(sevenths())) -> Game {
   for digit in number(text) { game.place(digit) }
   game
 }

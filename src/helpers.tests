@@ -69,6 +69,9 @@ pub fn deal(base: PlayableBase, length: Length, seed: Int) -> Deal? {
   Deal { empty, goals: reasoning.solutions(empty) else panic("there's no limit") }
 }
 
+// How many random moves a generated position has.
+pub type Slips = Size where it <= 6
+
 // A position that a player might reach: anything from none to all of a valid ring, and then some
 // tiles and pointers put down at random.
 pub fn Deal.position(self, slips: Size, edit rng: random.Rng) -> Board {

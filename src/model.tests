@@ -1,6 +1,7 @@
 // A slow and plain account of a board, for checking what's said and drawn. It reads only a board's
 // fields, and shares none of the program's arithmetic.
 import ./board { Board }
+import ./reasoning { Move }
 
 pub fn symbol(digit: Int) -> Text { "0123456789ABCDEF"[digit..digit + 1] }
 
@@ -17,6 +18,25 @@ pub fn tray(position: Board) -> List<Int> {
 
   left
 }
+
+// The tiles and pointers that `more` has, and `fewer` doesn't.
+pub fn missing_from(fewer: Board, more: Board) -> List<Move> {
+  var moves = List<Move>()
+  for seat, place in more.seats {
+    if place is some(tile) and fewer.seats[seat] != tile { moves.push(:tile(seat, tile)) }
+  }
+
+  for at, row in more.rows {
+    if row.start is some(start) and fewer.rows[at].start != start {
+      moves.push(:pointer(at, start))
+    }
+  }
+
+  moves
+}
+
+// How many of a position's tiles and pointers another doesn't have.
+pub fn distance(position: Board, other: Board) -> Int { missing_from(other, position).size }
 
 // One column of a product. `carries` has each carry that could come in, if the empty seats to its
 // right held any digits at all.

@@ -1,7 +1,7 @@
 import ./clues
 import ./digits
 import ./finder { Length }
-import ./helpers { first_puzzle, laid, puzzle }
+import ./helpers { first_puzzle, laid, puzzle, sevenths }
 
 fn survey_of(position: Board) -> Survey {
   survey(position, clues.narrowing(position).last()?.divisor else panic("there's a clue"))
@@ -33,7 +33,7 @@ test "a numerator fails at the first seat that has no tile, or else at its small
 }
 
 test "a product that would equal the denominator isn't below it" {
-  expect survey(puzzle(10, "142857", [2, 3]), Integer.from_int(21)).summary() == "3 6 of 6, over 21"
+  expect survey(sevenths(), Integer.from_int(21)).summary() == "3 6 of 6, over 21"
 }
 
 test "of several seats for a pointer, the player's is kept, or else the first is taken" {

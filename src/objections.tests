@@ -1,7 +1,7 @@
-import ./helpers { laid, puzzle }
+import ./helpers { laid, sevenths }
 
 fn objection(seats: Str, starts: [Size] = []) -> Objection? {
-  objection_to(laid(puzzle(10, "142857", [2, 3]), seats, starts))
+  objection_to(laid(sevenths(), seats, starts))
 }
 
 expect objection("4.....") == :spills(1)

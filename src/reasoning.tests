@@ -1,18 +1,19 @@
 import ./arithmetic { Times }
 import ./board { Row }
 import ./digits { Base }
-import ./helpers { laid, puzzle }
+import ./helpers { laid, puzzle, sevenths }
+import ./model
 
 fn rings_of(position: Board) -> List<Text> {
   found = solutions(position) else panic("there's no limit")
   found.map(solution => digits.spell(solution.ring() else panic("it's solved"))).sorted()
 }
 
-expect rings_of(puzzle(10, "142857", [2, 3])) == ["142857", "285714"]
+expect rings_of(sevenths()) == ["142857", "285714"]
 expect rings_of(puzzle(10, "142857", [7])).is_empty()
 expect rings_of(puzzle(10, "076923", [3, 9])) == ["076923"]
-expect rings_of(laid(puzzle(10, "142857", [2, 3]), "2.....")) == ["285714"]
-expect solutions(puzzle(10, "142857", [2, 3]), max_deductions: 3) is none
+expect rings_of(laid(sevenths(), "2.....")) == ["285714"]
+expect solutions(sevenths(), max_deductions: 3) is none
 
 test "a large multiplier settles the first seat" {
   :choice(choice) = deduce(puzzle(10, "142857", [6])) else panic("not a choice")
@@ -22,7 +23,7 @@ test "a large multiplier settles the first seat" {
 }
 
 test "a column that's ready gives a tile" {
-  expect deduce(laid(puzzle(10, "142857", [2, 3]), ".....7", [2]))
+  expect deduce(laid(sevenths(), ".....7", [2]))
     == :ready(ReadyColumn { row: 0, column: 5, seat: 1, digit: 4 })
 }
 
@@ -35,7 +36,7 @@ fn valid_rings(base: Base, size: Size, multipliers: [Digit]) -> Map<Text, List<T
     var ways = 1
     for multiplier in multipliers {
       product = digits.in_base(number * multiplier, base).pad_start(size, '0')
-      ways *= range(size).count(start => "{ring[start..]}{ring[..start]}" == product)
+      ways *= model.range(0, size).count(start => "{ring[start..]}{ring[..start]}" == product)
     }
 
     tiles = ring.bytes.sorted().into_text() else panic("they're ASCII")
@@ -44,8 +45,6 @@ fn valid_rings(base: Base, size: Size, multipliers: [Digit]) -> Map<Text, List<T
 
   by_tiles
 }
-
-fn range(size: Size) -> List<Int> { List.filled_by(size, at => at) }
 
 test "for every small tray, reasoning finds just the rings that trying every number does" {
   set_time_limit(120s)

@@ -1,8 +1,8 @@
 import random
 import ./finder { Length, PlayableBase }
 import ./game { Game }
-import ./helpers { laid, puzzle }
-import ./model { Sum }
+import ./helpers { Slips, laid, puzzle, sevenths }
+import ./model { Sum, missing_from }
 import ./reading { blanks }
 
 fn transcript(position: Board) -> List<Text> {
@@ -43,8 +43,7 @@ test "a pointer is found by reading the product, leading zero and all" {
 }
 
 test "a dead end is announced, shown and taken back" {
-  headings = transcript(laid(puzzle(10, "142857", [2, 3]), "..4..."))
-    .filter(line => not line.starts_with(" "))
+  headings = transcript(laid(sevenths(), "..4...")).filter(line => not line.starts_with(" "))
   expect headings.first_items(5) == [
     "No valid ring has all that you've placed",
     "Seat 1 is 2",
@@ -95,8 +94,6 @@ test "what's taught about every kind of dealt puzzle is true" {
     }
   }
 }
-
-type Slips = Size where it <= 4
 
 test "what's taught is true whatever the deal and the position" (
   base: PlayableBase,
@@ -242,22 +239,6 @@ fn reminder_of_guesses(step: ChainStep, heading: Str) -> List<Text> {
   if step.supposed.is_empty() or is_guess or step.point is :solved { return [] }
   clauses = step.supposed.map(guess => as_clause(step.before, guess))
   ["(This supposes that {words.listed(clauses, "and")}.)"]
-}
-
-// The tiles and pointers that `more` has, and `fewer` doesn't.
-fn missing_from(fewer: Board, more: Board) -> List<Move> {
-  var moves = List<Move>()
-  for seat, place in more.seats {
-    if place is some(tile) and fewer.seats[seat] != tile { moves.push(:tile(seat, tile)) }
-  }
-
-  for at, row in more.rows {
-    if row.start is some(start) and fewer.rows[at].start != start {
-      moves.push(:pointer(at, start))
-    }
-  }
-
-  moves
 }
 
 // What the player sees the step put on the board.
