@@ -1,6 +1,5 @@
-import random
 import ./digits
-import ./finder { Length }
+import ./finder { Kind, Length }
 import ./helpers { laid, puzzle, sevenths }
 import ./model { distance }
 import ./comparing
@@ -72,11 +71,9 @@ fn pieces_on(position: Board) -> Int {
 
 test "on every kind of dealt puzzle, a lesson is one unbroken chain that takes back the least" {
   set_time_limit(120s)
-  base = each(6..=16)
-  dealt = helpers.deal(base, each(Length.all), seed: 100 + base) else return
-  var rng = random.new(base)
+  var dealt = helpers.deal_each_kind(seed: 100) else return
   for slips in [0, 0, 1, 1, 2, 5] {
-    position = dealt.position(slips, edit rng)
+    position = dealt.position(slips)
     steps = teach(position).steps
     nearest = dealt.goals.map(goal => distance(position, goal)).min() else panic("it has a goal")
     expect steps.count(step => step.point is :take_back(_)) == min(nearest, 1)
@@ -120,8 +117,8 @@ test "a step lists every guess that it rests on" {
 }
 
 test "a limit on a lesson's steps lets through just the lessons that fit" {
-  base = each(6..=16)
-  dealt = helpers.deal(base, each(Length.short, Length.medium, Length.long), seed: base) else return
+  kind = Kind { base: each(6..=16), length: each(Length.short, Length.medium, Length.long) }
+  dealt = helpers.deal(kind, seed: kind.base) else return
   size = teach(dealt.empty).steps.size
   expect is_solved_within(dealt.empty, size) and not is_solved_within(dealt.empty, size - 1)
 }

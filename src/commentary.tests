@@ -1,6 +1,4 @@
-import random
 import ./digits { Digit }
-import ./finder { Length }
 import ./helpers { laid, puzzle }
 import ./model { Sum }
 import ./reading { blanks }
@@ -42,14 +40,11 @@ test "what's said about every position of a small ring is true" {
 
 test "what's said about every kind of dealt puzzle is true" {
   set_time_limit(120s)
-  base = each(6..=16)
-  dealt = helpers.deal(base, each(Length.all), seed: 200 + base) else return
-  var rng = random.new(base)
-  for position in [dealt.empty]
-      + dealt.goals
-      + List.filled_by(40, at => dealt.position(at % 4, edit rng)) {
+  var dealt = helpers.deal_each_kind(seed: 200) else return
+  sampled = List.filled_by(40, at => dealt.position(at % 4))
+  for position in [dealt.empty] + dealt.goals + sampled {
     expect_true_comment(
-      looking_at(position, rng.below(position.size()), rng.below(position.rows.size))
+      looking_at(position, dealt.rng.below(position.size()), dealt.rng.below(position.rows.size))
     )
   }
 }

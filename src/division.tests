@@ -1,7 +1,6 @@
-import random
 import ./division_model
 import ./division_words
-import ./finder { Length, PlayableBase }
+import ./finder { Kind, PlayableBase }
 import ./helpers { Slips, first_puzzle, laid, puzzle }
 import ./model { distance }
 
@@ -61,10 +60,9 @@ test "of several seats for a pointer, the player's is kept, or else the first is
 
 test "on every kind of dealt puzzle, the lesson is one chain to a valid ring, and lifts the least" {
   set_time_limit(120s)
-  base = each(6..=16)
-  dealt = helpers.deal(base, each(Length.all), seed: 500 + base) else return
-  var rng = random.new(base)
-  for position in dealt.goals + [0, 0, 1, 2, 5, 200].map(slips => dealt.position(slips, edit rng)) {
+  var dealt = helpers.deal_each_kind(seed: 500) else return
+  sampled = [0, 0, 1, 2, 5, 200].map(slips => dealt.position(slips))
+  for position in dealt.goals + sampled {
     var current = position, total = 0
     for step in teach(position) {
       expect step.before == current
@@ -98,11 +96,9 @@ fn expect_said_as_in_the_model(position: Board) {
 
 test "on every kind of dealt puzzle, the lesson says what a plain model does" {
   set_time_limit(120s)
-  base = each(6..=16)
-  dealt = helpers.deal(base, each(Length.all), seed: 700 + base) else return
-  var rng = random.new(base)
+  var dealt = helpers.deal_each_kind(seed: 700) else return
   expect_said_as_in_the_model(dealt.empty)
-  for slips in [0, 1, 3] { expect_said_as_in_the_model(dealt.position(slips, edit rng)) }
+  for slips in [0, 1, 3] { expect_said_as_in_the_model(dealt.position(slips)) }
 }
 
 test "it does so whatever the deal and the position" (
@@ -112,9 +108,9 @@ test "it does so whatever the deal and the position" (
   slips: Slips,
 ) {
   set_time_limit(120s)
-  dealt = helpers.deal(base, if is_short { :short } else { :medium }, seed) else return
-  var rng = random.new(seed)
-  expect_said_as_in_the_model(dealt.position(slips, edit rng))
+  kind = Kind { base, length: if is_short { :short } else { :medium } }
+  var dealt = helpers.deal(kind, seed) else return
+  expect_said_as_in_the_model(dealt.position(slips))
 }
 
 test "it does so on a ring that repeats within itself" (tiles: List<(u8, u8)>, starts: List<u8>) {

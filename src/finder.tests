@@ -3,7 +3,7 @@ import ./helpers
 
 test "every kind of ring that's listed is found, and its lesson ends in a valid ring" {
   set_time_limit(120s)
-  kind = Kind { base: each(6..=16), length: each(Length.all) }
+  kind = helpers.each_kind()
   var finder = Finder.new(kind.base)
   found = finder.find(kind)
   expect (found is none) == (kind.seat_range() is none)
@@ -19,11 +19,8 @@ test "every kind of ring that's listed is found, and its lesson ends in a valid 
 test "tiles aren't dealt again while there are new ones" {
   var finder = Finder.new(each(0..5)), seen = Set<Text>()
   for _ in 0..3 {
-    seen.add(
-      digits.spell(
-        finder.find(Kind { base: 10, length: :short })?.tiles else panic("none was found")
-      )
-    )
+    puzzle = finder.find(Kind { base: 10, length: :short }) else panic("none was found")
+    seen.add(digits.spell(puzzle.tiles))
   }
 
   expect seen == Set.of(["124578", "023679", "134568"].map(tiles => Text(tiles)))
@@ -42,7 +39,7 @@ fn sets_before_a_repeat(kind: Kind, seed: Int) -> Set<List<Digit>> {
 // If one run deals a set of tiles, a fair puzzle has it, so no other run may repeat without it.
 test "in every kind, each run deals all the same sets of tiles before it repeats one" {
   set_time_limit(120s)
-  kind = Kind { base: each(6..=16), length: each(Length.all) }
+  kind = helpers.each_kind()
   first = sets_before_a_repeat(kind, seed: 0)
   for seed in 1..3 { expect sets_before_a_repeat(kind, seed) == first }
 }
@@ -50,7 +47,7 @@ test "in every kind, each run deals all the same sets of tiles before it repeats
 // A run has dealt every size that it ever will by the time that it repeats a set of tiles.
 test "in every kind, the range of seats is from the fewest that are dealt to the most" {
   set_time_limit(120s)
-  kind = Kind { base: each(6..=16), length: each(Length.all) }
+  kind = helpers.each_kind()
   sizes = sets_before_a_repeat(kind, seed: 3).map(tiles => tiles.size).sorted()
   dealt: (Int, Int)? = if sizes.is_empty() { none } else { (sizes[0], sizes[sizes.size - 1]) }
   expect kind.seat_range() == dealt
@@ -67,7 +64,7 @@ expect Kind { base: 6, length: :epic }.seat_range() is none
 
 test "every ring that the finder can start from is true of each of its multipliers" {
   set_time_limit(120s)
-  kind = Kind { base: each(6..=16), length: each(Length.all) }
+  kind = helpers.each_kind()
   for ring in rings(kind) {
     rows = multipliers(ring, kind.base).map(multiplier => Row {
       times: Times { base: kind.base, multiplier },
@@ -92,7 +89,7 @@ test "whatever the seed, deal after deal is a fair puzzle of the kind that was a
 
 test "every kind stays fair as its rings are dealt again" {
   set_time_limit(120s)
-  kind = Kind { base: each(6..=16), length: each(Length.all) }
+  kind = helpers.each_kind()
   var finder = Finder.new(-kind.base)
   for _ in 0..5 { expect_fair(finder.find(kind), kind) }
 }
@@ -148,7 +145,7 @@ test "every choice of multipliers that can be drawn is among those that are trie
 // The lesson in long division tries each numerator in turn. test/run.py times it on the largest.
 test "no puzzle that could be dealt has a denominator over 32767, with its bolt or without" {
   set_time_limit(120s)
-  kind = Kind { base: each(6..=16), length: each(Length.all) }
+  kind = helpers.each_kind()
   for ring in rings(kind) {
     for chosen in every_choice(ring, kind.base) {
       draft = draft_of(ring, kind.base, chosen)

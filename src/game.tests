@@ -1,5 +1,3 @@
-import random
-import ./finder { Length }
 import ./helpers { number, partial, puzzle, sevenths }
 import ./model
 
@@ -87,14 +85,12 @@ fn copied_by_hand(position: Board, row: Size) -> (Board, Message?) {
 
 test "on every kind of puzzle, writing is the same as copying by hand, and is one undo" {
   set_time_limit(120s)
-  base = each(6..=16)
-  dealt = helpers.deal(base, each(Length.all), seed: 700 + base) else return
-  var rng = random.new(base)
+  var dealt = helpers.deal_each_kind(seed: 700) else return
   for round in 0..16 {
-    position = dealt.position(round % 4, edit rng)
+    position = dealt.position(round % 4)
     var game = Game.new(position)
-    game.choose_row(rng.below(4))
-    game.move_cursor(Direction.all[rng.below(2)])
+    game.choose_row(dealt.rng.below(4))
+    game.move_cursor(Direction.all[dealt.rng.below(2)])
     before = game
 
     game.write_digits()

@@ -60,13 +60,24 @@ pub fn first_puzzle(seed: Int, base: PlayableBase = 10, length: Length = :short)
   dealer.find(Kind { base, length }) else panic("there's no such kind of ring")
 }
 
-// A puzzle that the finder deals, with all of its valid rings.
-pub data Deal { empty: Board, goals: List<Board> }
+// The test that calls this runs once for each kind, even those with no rings.
+pub fn each_kind() -> Kind { Kind { base: each(6..=16), length: each(Length.all) } }
 
-pub fn deal(base: PlayableBase, length: Length, seed: Int) -> Deal? {
+// A puzzle that the finder deals, with all of its valid rings. `rng` draws its positions.
+pub data Deal { empty: Board, goals: List<Board>, rng: random.Rng }
+
+pub fn deal(kind: Kind, seed: Int) -> Deal? {
   var dealer = Finder.new(seed)
-  empty = try dealer.find(Kind { base, length })
-  Deal { empty, goals: reasoning.solutions(empty) else panic("there's no limit") }
+  empty = try dealer.find(kind)
+  goals = reasoning.solutions(empty) else panic("there's no limit")
+  Deal { empty, goals, rng: random.new(seed) }
+}
+
+// Each base gets seeds of its own.
+pub fn deal_each_kind(seed: Int) -> Deal? {
+  kind = each_kind()
+  dealt = try deal(kind, seed + kind.base)
+  Deal { ..dealt, rng: random.new(kind.base) }
 }
 
 // How many random moves a generated position has.
@@ -74,31 +85,31 @@ pub type Slips = Size where it <= 6
 
 // A position that a player might reach: anything from none to all of a valid ring, and then some
 // tiles and pointers put down at random.
-pub fn Deal.position(self, slips: Size, edit rng: random.Rng) -> Board {
-  goal = @goals[rng.below(@goals.size)]
+pub fn Deal.position(edit self, slips: Size) -> Board {
+  goal = @goals[@rng.below(@goals.size)]
   var position = @empty
   size = position.size()
-  kept_in_four = rng.below(5)
+  kept_in_four = @rng.below(5)
   for seat, place in goal.seats {
-    if place is some(digit) and rng.below(4) < kept_in_four { _ = position.place(seat, digit) }
+    if place is some(digit) and @rng.below(4) < kept_in_four { _ = position.place(seat, digit) }
   }
 
   for at, row in goal.rows {
-    if rng.below(2) == 0 { _ = position.point(at, row.start) }
+    if @rng.below(2) == 0 { _ = position.point(at, row.start) }
   }
 
   for _ in 0..slips {
-    if rng.below(4) == 0 {
-      _ = position.point(rng.below(position.rows.size), rng.below(size))
+    if @rng.below(4) == 0 {
+      _ = position.point(@rng.below(position.rows.size), @rng.below(size))
       continue
     }
 
-    digit = position.tiles[rng.below(size)]
+    digit = position.tiles[@rng.below(size)]
     if position.left(digit) == 0 {
       position.lift(position.seats.find(digit) else panic("it's placed"))
     }
 
-    _ = position.place(rng.below(size), digit)
+    _ = position.place(@rng.below(size), digit)
   }
 
   position

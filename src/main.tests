@@ -2,6 +2,7 @@
 import sockets { FakeSignals }
 import system { FakeEnv, FakeLog, FakeStdin, FakeStdout }
 import unix { FakeTerminal }
+import ./helpers
 import ./keyboard/codes { ctrl_c, enter }
 import ./reading
 
@@ -98,7 +99,7 @@ test "every base starts alone, and deals just as if its shortest length were nam
 }
 
 test "every length that a base lacks is refused, with just those that the menu offers" {
-  (base, length) = (each(6..=16), each(Length.all))
+  Kind { base, length } = helpers.each_kind()
   if offered_in(base).has(length.name) { return }
   Env.arguments = ["--base", "{base}", "--length", length.name]
   expect main() == 2 and Log.lines.size == 1

@@ -1,6 +1,5 @@
 import ./clues
 import ./digits
-import ./finder { Length }
 import ./helpers { first_puzzle, laid, puzzle, sevenths }
 
 fn survey_of(position: Board) -> Survey {
@@ -44,8 +43,7 @@ test "of several seats for a pointer, the player's is kept, or else the first is
 // The search that t's lesson rests on knows nothing of fractions.
 test "in every kind of puzzle, the numerators that work give the rings that a search finds" {
   set_time_limit(120s)
-  base = each(6..=16)
-  dealt = helpers.deal(base, each(Length.all), seed: each(0..3) + base) else return
+  dealt = helpers.deal_each_kind(seed: each(0..3)) else return
   rings = survey_of(dealt.empty).working.map(success => success.ring)
   expect rings.all(ring => helpers.multiplies_out(ring))
   expect spelled(rings) == Set.of(spelled(dealt.goals)).keys().sorted()

@@ -1,5 +1,4 @@
-import random
-import ./finder { Length, PlayableBase }
+import ./finder { Kind, PlayableBase }
 import ./game { Game }
 import ./helpers { Slips, laid, puzzle, sevenths }
 import ./model { Sum, missing_from }
@@ -82,15 +81,13 @@ test "a first column that could end in a digit by spilling isn't said to be unab
 
 test "what's taught about every kind of dealt puzzle is true" {
   set_time_limit(120s)
-  base = each(6..=16)
-  dealt = helpers.deal(base, each(Length.all), seed: 300 + base) else return
-  var rng = random.new(base)
-  for position in [dealt.empty] + List.filled_by(8, at => dealt.position(at % 3, edit rng)) {
+  var dealt = helpers.deal_each_kind(seed: 300) else return
+  for position in [dealt.empty] + List.filled_by(8, at => dealt.position(at % 3)) {
     // A long lesson is sampled evenly, as each step of it takes a pass over the whole ring.
     lesson = chain.teach(position)
     size = lesson.steps.size
     for at in 0..size {
-      if at < 4 or at >= size - 4 or rng.below(size) < 20 { expect_true_step(lesson, at) }
+      if at < 4 or at >= size - 4 or dealt.rng.below(size) < 20 { expect_true_step(lesson, at) }
     }
   }
 }
@@ -102,9 +99,9 @@ test "what's taught is true whatever the deal and the position" (
   slips: Slips,
 ) {
   set_time_limit(120s)
-  dealt = helpers.deal(base, if is_short { :short } else { :medium }, seed) else return
-  var rng = random.new(seed)
-  lesson = chain.teach(dealt.position(slips, edit rng))
+  kind = Kind { base, length: if is_short { :short } else { :medium } }
+  var dealt = helpers.deal(kind, seed) else return
+  lesson = chain.teach(dealt.position(slips))
   for at in 0..min(lesson.steps.size, 30) { expect_true_step(lesson, at) }
 }
 
@@ -136,19 +133,17 @@ fn expect_right_advice(position: Board, goals: [Board]) {
 
 test "on every kind of puzzle, step 1 names the shortest turn that mends a dead end, if any does" {
   set_time_limit(120s)
-  base = each(6..=16)
-  dealt = helpers.deal(base, each(Length.all), seed: 800 + base) else return
-  var rng = random.new(base)
+  var dealt = helpers.deal_each_kind(seed: 800) else return
   for slips in [0, 0, 0, 1, 2] {
-    var position = dealt.position(slips, edit rng)
-    position.turn(rng.below(position.size()))
+    var position = dealt.position(slips)
+    position.turn(dealt.rng.below(position.size()))
     expect_right_advice(position, dealt.goals)
   }
 }
 
 // These include ties, and a pointer that's missing, wrong or right.
 test "the right turn is named for any part of a short ring, however far it's turned" {
-  dealt = helpers.deal(10, :short, seed: 1) else panic("there's such a ring")
+  dealt = helpers.deal(Kind { base: 10, length: :short }, seed: 1) else panic("there's such a ring")
   (kept, steps) = (each(0..64), each(0..6))
   var position = copy dealt.goals[0]
   for seat in 0..6 {

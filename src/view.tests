@@ -1,6 +1,4 @@
 // Whether a position is drawn truly. What the keys do is tested in keyboard/.
-import random
-import ./finder { Length }
 import ./helpers { puzzle }
 import ./keyboard/codes { down, end, enter, left, right }
 import ./keyboard/sittings { Sitting, on_sevenths }
@@ -26,18 +24,18 @@ test "the lights run only around a solved ring" {
 
 test "every kind of dealt puzzle is drawn as it stands, in play and in a lesson" {
   set_time_limit(120s)
-  base = each(6..=16)
-  dealt = helpers.deal(base, each(Length.all), seed: 400 + base) else return
-  var rng = random.new(base)
-  for position in [dealt.goals[0]] + List.filled_by(8, at => dealt.position(at % 4, edit rng)) {
+  var dealt = helpers.deal_each_kind(seed: 400) else return
+  for position in [dealt.goals[0]] + List.filled_by(8, at => dealt.position(at % 4)) {
     var sitting = Sitting.on(position)
-    _ = sitting.press(right.repeat(rng.below(position.size())) + down.repeat(rng.below(4)))
+    _ = sitting.press(
+      right.repeat(dealt.rng.below(position.size())) + down.repeat(dealt.rng.below(4))
+    )
     sitting.expect_drawn_truly()
-    _ = sitting.resize((81 + rng.below(280), 24))
+    _ = sitting.resize((81 + dealt.rng.below(280), 24))
     sitting.expect_drawn_truly()
 
     _ = sitting.resize((80, 24))
-    _ = sitting.press("t{right.repeat(rng.below(10))}")
+    _ = sitting.press("t{right.repeat(dealt.rng.below(10))}")
     sitting.expect_drawn_truly()
   }
 }
@@ -57,8 +55,7 @@ test "a ring of any size is drawn truly from every seat, with its leading zeros"
 
 test "every kind of ring is drawn truly at each width where its columns spread out" {
   set_time_limit(120s)
-  base = each(6..=16)
-  dealt = helpers.deal(base, each(Length.all), seed: 1) else return
+  dealt = helpers.deal(helpers.each_kind(), seed: 1) else return
 
   // The ring and the labels take 44 columns, and each seat takes two or three.
   columns = 44 + each(2, 3) * dealt.empty.size() - each(0, 1)

@@ -1,5 +1,6 @@
 // The menu of new rings.
-import ../finder { Length }
+import ../finder { Kind }
+import ../helpers
 import ./codes { down, enter, escape, left, right, up }
 import ./sittings { Sitting, expect_says, on_sevenths }
 
@@ -13,7 +14,7 @@ test "the menu finds a ring in another base, and remembers the choice" {
 
 test "every kind that the menu offers is dealt" {
   set_time_limit(120s)
-  (base, length) = (each(6..=16), each(Length.all))
+  Kind { base, length } = helpers.each_kind()
   var sitting = on_sevenths()
   chosen = sitting.press("n{up.repeat(4)}{down.repeat(base - 6)}{right.repeat(Int(length))}")
   is_offered = chosen.contains("A new {length.name} ring in base {base}")

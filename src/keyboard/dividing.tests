@@ -1,8 +1,6 @@
 // The lesson in long division, which / opens.
-import random
 import ../division
 import ../division_words
-import ../finder { Length }
 import ../helpers
 import ./codes { backspace, down, end, enter, escape, right, tab }
 import ./sittings { Sitting, expect_says, quit_question, words_on }
@@ -136,10 +134,8 @@ test "/ divides out the longest ring" {
 
 test "on every kind of puzzle, each step of / is drawn truly, and only long lists have to scroll" {
   set_time_limit(120s)
-  base = each(6..=16)
-  dealt = helpers.deal(base, each(Length.all), seed: 600 + base) else return
-  var rng = random.new(base)
-  position = dealt.position(2, edit rng)
+  var dealt = helpers.deal_each_kind(seed: 600) else return
+  position = dealt.position(2)
   steps = division.teach(position)
   var sitting = Sitting.on(position)
   var shown = words_on(sitting.press("/"))
