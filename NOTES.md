@@ -37,18 +37,17 @@
   has no rings does nothing.
 
 ### Play
-- N is always read from seat 1. Turning the ring moves the tiles and leaves the pointers.
+- Turning the tiles leaves the pointers where they are.
 - After a tile is placed, the cursor carries on the way it was last moved.
 - Typing the tile that a seat already has only moves the cursor on, and adds nothing to undo.
 - A "possible carry" is any that the multiplier can ever produce, whatever tiles are on the ring.
 - Arithmetic is written in the puzzle's base. Seat numbers, counts and fractions are decimal.
-- Nothing is saved.
 
 ### Questions, small windows and pastes
 - Nothing asks unless I have work to lose. Only y or Y goes ahead. Any other key, even with Ctrl or
   Alt, just dismisses the question, but Ctrl-C also quits, Ctrl-Z suspends and Ctrl-L redraws.
-- While the window is too small to show the puzzle, only q and the answer to its question act. Any
-  other key does nothing, and leaves the message. As much of q's question is shown as fits, and a
+- While the window is too small to show the puzzle, only q and the answer to its question act. So q
+  takes a message away, and any other key leaves it. As much of q's question is shown as fits, and a
   question about a new ring waits until there's room again.
 - In play, a paste gets the message that pasting isn't supported. On any other screen, at a question
   or in a window that's too small, it's ignored.
