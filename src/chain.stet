@@ -1,9 +1,9 @@
 // t's lesson: a whole chain of reasoning, from the player's own position to a valid ring.
 import ./board { Board }
+import ./comparing
 import ./objections { Objection }
 import ./reasoning { Choice, Move, ReadyColumn }
 import ./turning
-import ./comparing
 
 pub type Point =
   | ready(ReadyColumn)

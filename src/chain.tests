@@ -1,8 +1,8 @@
+import ./comparing
 import ./digits
 import ./finder { Kind, Length }
 import ./helpers { laid, puzzle, sevenths }
 import ./model { distance }
-import ./comparing
 
 fn last_ring(steps: [ChainStep]) -> Text {
   last = steps.last() else panic("a lesson has steps")

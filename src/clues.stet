@@ -8,8 +8,8 @@ import big { Integer, power }
 import ./arithmetic
 import ./board { Board }
 import ./digits { Digit }
-import ./repeating { divides }
 import ./divisors
+import ./repeating { divides }
 
 pub type Source =
   | bolt(row: Size, multiplier: Digit, start: Size)

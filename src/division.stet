@@ -2,12 +2,12 @@
 import big { Integer }
 import ./board { Board }
 import ./clues { Clue }
+import ./comparing
 import ./digits { Digit }
 import ./long_division { Fraction }
 import ./numerators { Success, Survey }
 import ./objections
 import ./reasoning { Move }
-import ./comparing
 
 // From `lift` on, the fraction is in lowest terms.
 pub type Stage =

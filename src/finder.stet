@@ -2,9 +2,9 @@
 import random
 import ./arithmetic { Times }
 import ./board { Board, Row }
+import ./chain
 import ./cycles { Cycle }
 import ./digits { Base, Digit }
-import ./chain
 import ./reasoning
 
 // The smaller bases have too few multipliers of one digit to make many puzzles.

@@ -3,10 +3,9 @@ part proofs/long_division
 
 import big { Integer, power }
 import ./arithmetic { value }
-import ./clues
 import ./digits { Base, Digit }
-import ./repeating { divides, nines, read_from }
 import ./divisors
+import ./repeating { divides, nines, read_from }
 
 // A fraction between 0 and 1.
 pub data Fraction { numerator: Integer, denominator: Integer }

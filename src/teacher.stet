@@ -1,8 +1,8 @@
 // Puts the steps of t's lesson into words. The heading is the conclusion, and the lines are why.
 import ./board { Board }
+import ./chain { Chain, ChainStep }
 import ./columns
 import ./digits { Digit, DigitSet, glyph }
-import ./chain { Chain, ChainStep }
 import ./objections { Objection }
 import ./reasoning { Choice, Move, ReadyColumn }
 import ./words { Passage }

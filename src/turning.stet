@@ -1,7 +1,6 @@
 // Finds a turn of the tiles that gets the player out of a dead end. A turn is a number of seats
 // clockwise, so a negative one goes the other way.
 import ./board { Board }
-import ./chain
 import ./comparing
 
 // The shortest turn that makes the position part of one of these rings, and clockwise on a tie.

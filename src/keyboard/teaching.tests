@@ -1,6 +1,6 @@
 // t's lesson: its keys, its guesses and the turn that it names.
-import ../helpers { puzzle }
 import ../chain
+import ../helpers { puzzle }
 import ../teacher
 import ../words
 import ./codes { end, enter, escape, left, right, tab }
